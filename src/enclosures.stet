@@ -1,0 +1,70 @@
+// Quotation marks and parentheses, which protect whatever is inside them. This module alone decides
+// where such text ends.
+import ./mistakes { Mistake, Problem }
+
+pub table Enclosure | open: u8 | close: u8 | unclosed: Problem | empty: Problem {
+  quotes            | '"'      | '"'       | :unclosed_quote   | :empty_quote
+  parentheses       | '('      | ')'       | :unclosed_note    | :empty_note
+}
+
+const backslash: u8 = '\\'
+
+fn Enclosure.can_escape(self, byte: u8) -> Bool {
+  byte == backslash or byte == @open or byte == @close
+}
+
+// Reads the enclosure that opens at `start`. Returns its content without the escapes, and the
+// offset just past its closing mark. Parentheses may nest.
+pub fn Enclosure.read(self, source: [u8], start: Size) -> (List<u8>, Size) {
+  require start < source.size
+
+  var content = List<u8>(), depth = 0, is_escaped = false
+  for at in start + 1..source.size {
+    byte = source[at]
+    if is_escaped {
+      if not @can_escape(byte) { fail Mistake { at: at - 1, problem: :bad_escape } }
+      is_escaped = false
+    } else if byte == backslash {
+      is_escaped = true
+      continue
+    } else if byte == @close {
+      if depth == 0 { return (content, at + 1) }
+      depth -= 1
+    } else if byte == @open {
+      depth += 1
+    }
+
+    content.push(byte)
+  }
+
+  fail Mistake { at: start, problem: @unclosed }
+}
+
+// Returns true if the marks in `content` all come in pairs, and so need no escapes. Quotation marks
+// never do, since the first one would close the enclosure.
+fn Enclosure.nests(self, content: [u8]) -> Bool {
+  var depth = 0
+  for byte in content {
+    if byte == @close {
+      if depth == 0 { return false }
+      depth -= 1
+    } else if byte == @open {
+      depth += 1
+    }
+  }
+
+  depth == 0
+}
+
+// Returns `content` between the marks, with the escapes that it needs.
+pub fn Enclosure.write(self, content: [u8]) -> List<u8> {
+  nests = @nests(content)
+  var written: List<u8> = [@open]
+  for byte in content {
+    if byte == backslash or (not nests and @can_escape(byte)) { written.push(backslash) }
+    written.push(byte)
+  }
+
+  written.push(@close)
+  written
+}

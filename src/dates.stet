@@ -1,0 +1,64 @@
+// Dates that may be vague or uncertain.
+import json { Json }
+import time
+
+// Two digits aren't a year, or "1901-10" could be misread.
+pub type Year = Int where 100 <= it <= 9999
+pub type Decade = Year where it % 10 == 0, "must be a year that ends in 0"
+pub type Century = Int where 1 <= it <= 99
+pub type Month = time.YearMonth where it.year >= 100, "must be in the year 100 or later"
+pub type Day = time.Date where it.year >= 100, "must be in the year 100 or later"
+
+pub type Period = century(Century) | decade(Decade) | year(Year) | month(Month) | day(Day)
+
+// Each name is also the word that's used in prose.
+pub type Bound = before | by | after
+
+pub data Date {
+  when: Period,
+  bound: Bound? = none,
+  circa: Bool = false,      // "c. 1901": about then
+  uncertain: Bool = false,  // "1901?": perhaps then
+}
+
+pub Date is Json { omits_defaults = true }
+
+// A year, a month and a day, which are only for comparing.
+type Point = (Int, Int, Int)
+
+// People disagree on whether a century begins in '00 or in '01, so it covers both.
+table Period.start(self) -> Point {
+  :century(century) => ((century - 1) * 100, 1, 1)
+  :decade(year)     => (year, 1, 1)
+  :year(year)       => (year, 1, 1)
+  :month(month)     => (month.year, month.month, 1)
+  :day(day)         => (day.year, day.month, day.day)
+}
+
+table Period.end(self) -> Point {
+  :century(century) => (century * 100, 12, 31)
+  :decade(year)     => (year + 9, 12, 31)
+  :year(year)       => (year, 12, 31)
+  :month(month)     => (month.year, month.month, 31)
+  :day(day)         => (day.year, day.month, day.day)
+}
+
+fn Date.is_firm(self) -> Bool { not @circa and not @uncertain }
+
+// Returns true if an owner with these dates certainly lost the work before getting it.
+pub fn runs_backward(acquired: Date?, released: Date?) -> Bool {
+  // A date that's missing or in doubt is never a reason to refuse a record.
+  claim if result {
+    acquired is some(date) and not date.circa and not date.uncertain
+  }
+
+  claim if result {
+    released is some(date) and not date.circa and not date.uncertain
+  }
+
+  first = acquired else return false
+  last = released else return false
+  has_earliest = first.is_firm() and first.bound != :before and first.bound != :by
+  has_latest = last.is_firm() and last.bound != :after
+  has_earliest and has_latest and last.when.end() < first.when.start()
+}

@@ -10,4 +10,10 @@ pub table Problem   | message: Str {
   empty_quote       | "there's nothing between these quotation marks"
   empty_note        | "this note is empty"
   control_character | "a control character isn't allowed"
+  expected_date     | "expected a date such as 1901, c. 1901, by March 1901 or 1920s; other wording goes in a note, and a name or place like this in quotes"
+  bad_year          | "expected a year from 100 to 9999, written in full"
+  no_such_day       | "that month has no such day"
+  bad_decade        | "a decade begins with a year that ends in 0"
+  bad_century       | "expected a century from the 1st to the 99th"
+  backward_dates    | "this date is before the one on which the owner acquired the work"
 }

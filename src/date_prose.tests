@@ -1,0 +1,66 @@
+fn read_all(text: Str) -> (Date?, Date?) {
+  var scanner = scan.new(text)
+  found = read_dates(edit scanner)
+  expect scanner.is_at_end()
+  found
+}
+
+fn rewritten(text: Str) -> Text? {
+  (acquired, released) = read_all(text)
+  dates_text(acquired, released)
+}
+
+test "each word and mark has its own meaning" {
+  plain = Date { when: :year(1901) }
+  expect read_all("1901") == (plain, none)
+  expect read_all("until 1901") == (none, plain)
+  expect read_all("1901?") == (Date { ..plain, uncertain: true }, none)
+  expect read_all("c. 1901") == (Date { ..plain, circa: true }, none)
+  expect read_all("by 1901") == (Date { ..plain, bound: :by }, none)
+  expect read_all("1901–1920s?") == (plain, Date { when: :decade(1920), uncertain: true })
+  expect read_all("18th century") == (Date { when: :century(18) }, none)
+  expect read_all("May 1901").0?.when == :month(time.YearMonth { year: 1901, month: 5 })
+  expect read_all("2 May 1901").0?.when == :day(time.Date { year: 1901, month: 5, day: 2 })
+}
+
+test "other spellings are written the standard way" {
+  expect rewritten(each("c.1901", "ca. 1901", "circa\n1901", "from c. 1901")) == "c. 1901"
+  expect rewritten(each("1901-1910", "1901 – 1910", "from 1901 until 1910")) == "1901–1910"
+  expect rewritten("March 5, 1901?-after 1910") == "5 March 1901? until after 1910"
+  expect rewritten("11th century-21st century") == "11th century until 21st century"
+}
+
+test "a date that's wrong or unclear is refused" {
+  expect read_all("1901-10") fails Mistake { at: 5, problem: :bad_year }
+  expect read_all(each("0901", "10000", "99999999999999999999")) fails Mistake {
+    at: 0,
+    problem: :bad_year,
+  }
+
+  expect read_all("March 5 1901") fails Mistake { at: 6, problem: :bad_year }
+  expect read_all("29 February 1900") fails Mistake { at: 0, problem: :no_such_day }
+  expect read_all("April 31, 1900") fails Mistake { at: 6, problem: :no_such_day }
+  expect read_all("1925s") fails Mistake { at: 0, problem: :bad_decade }
+  expect read_all(each("2th century", "100th century", "18 century")) fails Mistake {
+    at: 0,
+    problem: :bad_century,
+  }
+
+  expect read_all("by descent") fails Mistake { at: 3, problem: :expected_date }
+  expect read_all("1901-") fails Mistake { at: 5, problem: :expected_date }
+  expect read_all("1910–1901") fails Mistake { at: 7, problem: :backward_dates }
+}
+
+test "a place isn't taken for a date" {
+  expect not is_at_dates(scan.new(each("March, England", "May Hill", "byways", "ca", "Bath")))
+}
+
+test "dates read back as they were written" (acquired: Date?, released: Date?) {
+  text = dates_text(acquired, released) else return
+  expect is_at_dates(scan.new(text))
+  if dates.runs_backward(acquired, released) {
+    expect read_all(text) fails Mistake { problem: :backward_dates, .. }
+  } else {
+    expect read_all(text) == (acquired, released)
+  }
+}

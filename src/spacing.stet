@@ -1,0 +1,15 @@
+// White space in prose, where any run of it counts as one space.
+import scan { Scanner }
+
+pub const blank = ascii_set(" \t\r\n")
+
+// Skips white space, and returns true if there was any.
+pub fn skip(edit scanner: Scanner) -> Bool { not scanner.eat_while(blank).is_empty() }
+
+// Consumes `word` and the white space after it, but only if there is some.
+pub fn eat_word(edit scanner: Scanner, word: Str) -> Bool {
+  var ahead = scanner
+  if not ahead.eat(word) or not skip(edit ahead) { return false }
+  scanner = ahead
+  true
+}

@@ -1,7 +1,7 @@
 // Reads and writes an owner's dates, such as "by 1901? until c. March 1910".
 import scan { Scanner }
 import time
-import ./dates { Bound, Century, Date, Decade, Period, Year }
+import ./dates { Bound, Century, Date, Decade, Span, Year }
 import ./mistakes { Mistake, Problem }
 import ./spacing
 
@@ -56,14 +56,14 @@ fn ordinal_suffix(number: Int) -> Str {
 }
 
 // Reads the year that ends a full date, whose day was at `day_at`.
-fn finish_day(edit scanner: Scanner, month: time.Month, day: Int?, day_at: Size) -> Period {
+fn finish_day(edit scanner: Scanner, month: time.Month, day: Int?, day_at: Size) -> Span {
   year = read_year(edit scanner)
   mistake = Mistake { at: day_at, problem: :no_such_day }
   :day(time.Date.of(year, month, day else fail mistake) else fail mistake)
 }
 
 // Reads the rest of "March 1901" or "March 5, 1901".
-fn read_after_month(edit scanner: Scanner, month: time.Month) -> Period {
+fn read_after_month(edit scanner: Scanner, month: time.Month) -> Span {
   at = scanner.offset()
   var ahead = scanner
   day = eat_number(edit ahead)
@@ -75,7 +75,7 @@ fn read_after_month(edit scanner: Scanner, month: time.Month) -> Period {
   :month(time.YearMonth { year: read_year(edit scanner), month })
 }
 
-fn read_period(edit scanner: Scanner) -> Period {
+fn read_span(edit scanner: Scanner) -> Span {
   at = scanner.offset()
   if eat_month(edit scanner) is some(month) { return read_after_month(edit scanner, month) }
   if not is_at_digit(scanner) { fail Mistake { at, problem: :expected_date } }
@@ -107,7 +107,7 @@ fn read_period(edit scanner: Scanner) -> Period {
 fn read_date(edit scanner: Scanner) -> Date {
   bound = eat_bound(edit scanner)
   circa = eat_circa(edit scanner)
-  when = read_period(edit scanner)
+  when = read_span(edit scanner)
   Date { when, bound, circa, uncertain: scanner.eat("?") }
 }
 
@@ -149,7 +149,7 @@ pub fn read_dates(edit scanner: Scanner) -> (Date?, Date?) {
   (acquired, released)
 }
 
-table period_text(period: Period) -> Text {
+table span_text(span: Span) -> Text {
   :century(century) => "{century}{ordinal_suffix(century)} century"
   :decade(year)     => "{year}s"
   :year(year)       => "{year}"
@@ -160,7 +160,7 @@ table period_text(period: Period) -> Text {
 fn date_text(date: Date) -> Text {
   var text = if date.bound is some(bound) { "{bound.name} " } else { "" }
   if date.circa { text.add("c. ") }
-  text.add(period_text(date.when))
+  text.add(span_text(date.when))
   if date.uncertain { text.add("?") }
   text
 }

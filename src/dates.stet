@@ -9,13 +9,13 @@ pub type Century = Int where 1 <= it <= 99
 pub type Month = time.YearMonth where it.year >= 100, "must be in the year 100 or later"
 pub type Day = time.Date where it.year >= 100, "must be in the year 100 or later"
 
-pub type Period = century(Century) | decade(Decade) | year(Year) | month(Month) | day(Day)
+pub type Span = century(Century) | decade(Decade) | year(Year) | month(Month) | day(Day)
 
 // Each name is also the word that's used in prose.
 pub type Bound = before | by | after
 
 pub data Date {
-  when: Period,
+  when: Span,
   bound: Bound? = none,
   circa: Bool = false,      // "c. 1901": about then
   uncertain: Bool = false,  // "1901?": perhaps then
@@ -27,7 +27,7 @@ pub Date is Json { omits_defaults = true }
 type Point = (Int, Int, Int)
 
 // People disagree on whether a century begins in '00 or in '01, so it covers both.
-table Period.start(self) -> Point {
+table Span.start(self) -> Point {
   :century(century) => ((century - 1) * 100, 1, 1)
   :decade(year)     => (year, 1, 1)
   :year(year)       => (year, 1, 1)
@@ -35,7 +35,7 @@ table Period.start(self) -> Point {
   :day(day)         => (day.year, day.month, day.day)
 }
 
-table Period.end(self) -> Point {
+table Span.end(self) -> Point {
   :century(century) => (century * 100, 12, 31)
   :decade(year)     => (year + 9, 12, 31)
   :year(year)       => (year, 12, 31)

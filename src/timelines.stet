@@ -1,0 +1,60 @@
+// Ownership timelines. These types hold only what prose can say, so every timeline can be written.
+import json { Json }
+import ./dates { Date }
+
+// Control characters, and the separators of lines and paragraphs.
+pub fn is_control(c: Char) -> Bool {
+  c is '\u{0}'..='\u{1f}' | '\u{7f}'..='\u{9f}' | '\u{2028}' | '\u{2029}'
+}
+
+// Prose may be wrapped anywhere, so it can't keep any white space but single spaces.
+fn is_phrase(text: Str) -> Bool {
+  not text.is_empty()
+    and not text.starts_with(" ")
+    and not text.ends_with(" ")
+    and not text.contains("  ")
+    and not text.chars.any(c => is_control(c))
+}
+
+pub type Phrase = Text
+  where is_phrase(it),
+    "must be one line that isn't empty, with only single spaces between its words"
+
+// What came after an owner: a semicolon, a period, or the end of the record.
+pub type Then = direct | possible_gap | end
+
+// A note stays beside the part that it follows, since "(?)" or "(1850-1920)" would mean something
+// else in another spot. Those after the last part are always in `notes`.
+pub data Owner {
+  name: Phrase,
+  name_notes: List<Phrase> = [],
+  place: Phrase? = none,
+  place_notes: List<Phrase> = [],
+  acquired: Date? = none,
+  released: Date? = none,
+  notes: List<Phrase> = [],
+  then: Then,
+}
+  where name_notes.is_empty() or place is not none or acquired is not none or released is not none,
+    "can only have name_notes with a place or a date, so use notes",
+    place_notes.is_empty()
+      or (place is not none and (acquired is not none or released is not none)),
+    "can only have place_notes with a place and a date, so use notes",
+    not dates.runs_backward(acquired, released), "has a released date before its acquired date"
+
+fn ends_once(owners: [Owner]) -> Bool {
+  owners.last()?.then == :end and owners.count(owner => owner.then == :end) == 1
+}
+
+pub type Owners = List<Owner>
+  where ends_once(it), `must finish with an owner whose "then" is "end", and have no other`
+
+pub data Timeline { owners: Owners }
+
+pub Owner is Json { omits_defaults = true }
+pub Timeline is Json
+
+pub fn to_json(timelines: List<Timeline>) -> Text { json.pretty(json.encode(timelines)) }
+
+// An unknown field is refused, or a misspelled "uncertain" would make a date certain.
+pub fn from_json(source: Str) -> List<Timeline> { json.decode_strict<List<Timeline>>(source) }

@@ -1,0 +1,80 @@
+// Decides what a period after an unquoted word means.
+import ./words { Kind }
+
+// Where a word is in its name, or in its part of a place.
+pub type Position =
+  | first
+  | after_proper_word  // as St. is in Bond St.
+  | later
+
+// What follows the period.
+pub type Next =
+  | comma
+  | semicolon_or_note
+  | joiner
+  | lower_case
+  | capital  // or anything else that has no case
+  | quote
+  | end
+
+pub type Role =
+  | in_word     // It's part of the name or place.
+  | ends_entry  // It's a gap, or at the end of the paragraph it's the last period.
+  | in_word_and_ends_record
+  | unclear
+
+// What a word allows its period to mean.
+type Class =
+  | leading  // an abbreviation that comes before more of the name, as in Mrs. Lee
+  | closing  // one that may be the last word, as in Lee & Co.
+  | two_way  // one that's read either way, as in Charles I. Lee or Bond St. Lee
+  | suspect
+  | full
+
+// A name of one word is suspect, since that's where most titles that aren't listed would be.
+table classify(kind: Kind, is_in_name: Bool, position: Position) -> Class {
+  :initial                                  | true | _                => :leading
+  :numeral                                  | true | :first           => :leading
+  :joined_initials or :title                | true | :first or :later => :leading
+  :prefix                                   | _    | :first or :later => :leading
+  :joined_initials or :suffix               | _    | _                => :closing
+  :initial or :numeral or :title or :prefix | _    | _                => :two_way
+  :suspect                                  | _    | _                => :suspect
+  :full                                     | true | :first           => :suspect
+  :full                                     | _    | _                => :full
+}
+
+table role_by_class(class: Class, next: Next) -> Role {
+  _                                | :comma                        => :in_word
+  :leading or :closing or :two_way | :semicolon_or_note or :joiner => :in_word
+  :leading                         | :lower_case or :capital       => :in_word
+  :closing                         | :end                          => :in_word_and_ends_record
+  :suspect or :full                | :end                          => :ends_entry
+  :full                            | :capital or :quote            => :ends_entry
+  _                                | _                             => :unclear
+}
+
+pub fn role(kind: Kind, is_in_name: Bool, position: Position, next: Next) -> Role {
+  // No gap is invented: only a full word is ever followed by one.
+  claim if result == :ends_entry and next != :end { kind == :full and next is :capital | :quote }
+
+  // No gap is hidden: a full word only keeps its period before a comma, where no gap could be.
+  claim if kind == :full and next != :comma { result is :ends_entry | :unclear }
+
+  // Nor does a word that can end a name, such as Jr., run on into what could be the next owner.
+  claim if kind == :suffix and next is :capital | :lower_case | :quote { result == :unclear }
+
+  // The ordinary cases aren't refused.
+  claim if kind == :initial and is_in_name and next == :capital { result == :in_word }
+  claim if kind == :full and position != :first and next == :capital { result == :ends_entry }
+
+  role_by_class(classify(kind, is_in_name, position), next)
+}
+
+test "a period that could be read in two ways is unclear" {
+  expect role(:numeral, true, :after_proper_word, :capital) == :unclear  // Charles I. Ann Lee
+  expect role(:prefix, false, :after_proper_word, :capital) == :unclear  // Bond St. Ann Lee
+  expect role(:joined_initials, false, :first, :capital) == :unclear     // Washington, D.C. Ann Lee
+  expect role(:full, true, :first, :capital) == :unclear                 // Cav. Rossi
+  expect role(:initial, true, :after_proper_word, :end) == :unclear      // Madame B.
+}

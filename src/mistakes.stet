@@ -16,4 +16,11 @@ pub table Problem   | message: Str {
   bad_decade        | "a decade begins with a year that ends in 0"
   bad_century       | "expected a century from the 1st to the 99th"
   backward_dates    | "this date is before the one on which the owner acquired the work"
+  unclear_period    | `this period could be a gap or part of a name; put the whole name or place in quotes, with the period inside them only if it's part of it`
+  stray_period      | "a period inside a word needs quotes around the name or place, and a gap needs a space after it"
+  expected_name     | "expected an owner's name"
+  expected_place    | "expected a place or a date"
+  misplaced_suffix  | "this belongs to the name, so it has to come right after it, and inside any quotes"
+  bare_digit        | "a date comes after a comma, and a name or place with digits in it needs quotes"
+  bare_character    | "this character is only allowed inside straight quotes or a note"
 }

@@ -13,3 +13,10 @@ pub fn eat_word(edit scanner: Scanner, word: Str) -> Bool {
   scanner = ahead
   true
 }
+
+// Returns a scanner that's past any white space, to look ahead with.
+pub fn past(scanner: Scanner) -> Scanner {
+  var ahead = scanner
+  ahead.skip_while(blank)
+  ahead
+}

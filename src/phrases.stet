@@ -1,0 +1,150 @@
+// Reads names, places and notes. Each reader stops right after its own text.
+import scan { Scanner }
+import ./date_prose
+import ./enclosures { Enclosure }
+import ./mistakes { Mistake, Problem }
+import ./periods { Next, Position }
+import ./spacing
+import ./timelines { Phrase }
+import ./words
+
+// Reports what's next as `expected`, unless there's something more useful to say about it.
+pub fn unexpected(scanner: Scanner, expected: Problem) -> Mistake {
+  problem = match scanner.peek() {
+    none | some(',' | ';' | '"' | '(') => expected
+    some('0'..='9') => :bare_digit
+    some(c) => if words.is_word_char(c) { expected } else { :bare_character }
+  }
+
+  Mistake { at: scanner.offset(), problem }
+}
+
+// Consumes a comma and the white space around it, but only if there is one.
+pub fn eat_comma(edit scanner: Scanner) -> Bool {
+  var ahead = spacing.past(scanner)
+  if not ahead.eat(",") { return false }
+  scanner = spacing.past(ahead)
+  true
+}
+
+fn peek_word(scanner: Scanner) -> Str {
+  var ahead = scanner
+  size = ahead.eat_chars_while(c => words.is_word_char(c)).size
+  scanner.rest[..size]
+}
+
+fn is_at_word(scanner: Scanner) -> Bool {
+  scanner.peek() is some(c) and c != '.' and words.is_word_char(c)
+}
+
+fn read_enclosed(edit scanner: Scanner, enclosure: Enclosure) -> Phrase {
+  start = scanner.offset()
+  (content, end) = enclosure.read(scanner.text, start)
+  _ = scanner.eat(scanner.text[start..end])
+
+  text = content.utf8() else panic("removing backslashes leaves valid UTF-8")
+  if text.is_blank() { fail Mistake { at: start, problem: enclosure.empty } }
+  text.words().list().join(" ")
+}
+
+// `rest` is the text after a period.
+fn what_follows(rest: Str) -> Next {
+  scanner = spacing.past(scan.new(rest))
+  word = peek_word(scanner)
+  match scanner.peek() {
+    none => :end
+    some(',') => :comma
+    some(';' | '(') => :semicolon_or_note
+    some('"') => :quote
+    some(_) if words.is_joiner(word) => :joiner
+    some(_) if words.starts_in_lower_case(word) => :lower_case
+    some(_) => :capital
+  }
+}
+
+fn position_after(previous: Str?) -> Position {
+  if words.is_proper(previous else return :first) { :after_proper_word } else { :later }
+}
+
+// Reads an unquoted word, with its period if that's part of it. A period that ends the entry is
+// left unread.
+fn read_word(edit scanner: Scanner, is_in_name: Bool, previous: Str?) -> Text {
+  start = scanner.offset()
+  word: Text = peek_word(scanner)
+  if words.find_stray_period(word) is some(at) {
+    fail Mistake { at: start + at, problem: :stray_period }
+  }
+
+  stem = word.trim_suffix(".")
+  _ = scanner.eat(stem)
+  after_period = scanner.rest.strip_prefix(".") else return word
+
+  position = position_after(previous)
+  match periods.role(words.kind_of(stem), is_in_name, position, what_follows(after_period)) {
+    :in_word => _ = scanner.eat(".")
+    :in_word_and_ends_record => {}
+    :ends_entry => return stem
+    :unclear => fail Mistake { at: scanner.offset(), problem: :unclear_period }
+  }
+
+  word
+}
+
+// Reads a name, or one part of a place, that isn't in quotes.
+fn read_bare(edit scanner: Scanner, is_in_name: Bool) -> Phrase {
+  var word = read_word(edit scanner, is_in_name, none)
+  var text = word
+  loop {
+    var ahead = spacing.past(scanner)
+    if is_at_word(ahead) {
+      text.add(" ")
+    } else if is_in_name
+        and eat_comma(edit ahead)
+        and words.extends_name_after_comma(peek_word(ahead)) {
+      text.add(", ")
+    } else {
+      return text
+    }
+
+    scanner = ahead
+    word = read_word(edit scanner, is_in_name, word)
+    text.add(word)
+  }
+}
+
+pub fn read_name(edit scanner: Scanner) -> Phrase {
+  if scanner.rest.starts_with(`"`) { return read_enclosed(edit scanner, :quotes) }
+  if not is_at_word(scanner) { fail unexpected(scanner, :expected_name) }
+  read_bare(edit scanner, is_in_name: true)
+}
+
+fn read_place_part(edit scanner: Scanner) -> Phrase {
+  if scanner.rest.starts_with(`"`) { return read_enclosed(edit scanner, :quotes) }
+  if not is_at_word(scanner) { fail unexpected(scanner, :expected_place) }
+  if words.extends_name_after_comma(peek_word(scanner)) {
+    fail Mistake { at: scanner.offset(), problem: :misplaced_suffix }
+  }
+
+  read_bare(edit scanner, is_in_name: false)
+}
+
+// A place goes on past its commas, as in "Paris, France", until the dates begin.
+pub fn read_place(edit scanner: Scanner) -> Phrase {
+  var place: Text = read_place_part(edit scanner)
+  loop {
+    var ahead = scanner
+    if not eat_comma(edit ahead) or date_prose.is_at_dates(ahead) { return place }
+    scanner = ahead
+    place.add(", {read_place_part(edit scanner)}")
+  }
+}
+
+pub fn read_notes(edit scanner: Scanner) -> List<Phrase> {
+  var notes = List<Phrase>()
+  while spacing.past(scanner).rest.starts_with("(") {
+    _ = spacing.skip(edit scanner)
+    notes.push(read_enclosed(edit scanner, :parentheses))
+  }
+
+  notes
+}

@@ -1,0 +1,75 @@
+// These return what was read, and what was left.
+fn name_in(text: Str) -> Text {
+  var scanner = scan.new(text)
+  name = read_name(edit scanner)
+  "{name}|{scanner.rest}"
+}
+
+fn place_in(text: Str) -> Text {
+  var scanner = scan.new(text)
+  place = read_place(edit scanner)
+  "{place}|{scanner.rest}"
+}
+
+test "initials and abbreviations stay in the name" {
+  name = each(
+    "J. P. Morgan",
+    "Mrs. J.P. Morgan",
+    "Mr. and Mrs. Samuel H. Kress",
+    "Lt.-Col. É. de St. Croix",
+    "I. M. Pei",
+    "John D. Rockefeller, Jr.",
+    "Thos. Agnew & Sons, Ltd.",
+    "M. Knoedler & Co. Inc.",
+    "Ann Lee, Ph.D. and Bob Ray",
+    "Madame B.",
+  )
+  rest = each("; Bob Ray.", ", Rome.", " (dealer).")
+  expect name_in(name + rest) == "{name}|{rest}"
+}
+
+test "a period after a full word is left for the entry" {
+  expect name_in("Ann Lee. Bob Ray.") == "Ann Lee|. Bob Ray."
+  expect name_in("Ann\n  Lee.") == "Ann Lee|."
+  expect name_in("Knoedler.") == "Knoedler|."
+  expect place_in("Paris, France. Bob Ray.") == "Paris, France|. Bob Ray."
+}
+
+test "the last period can also close an abbreviation" {
+  expect name_in("Knoedler & Co.") == "Knoedler & Co.|."
+  expect place_in("Washington, D.C.") == "Washington, D.C.|."
+}
+
+test "a place runs up to the dates" {
+  expect place_in("St. Louis, Mo., March 1901.") == "St. Louis, Mo.|, March 1901."
+  expect place_in(`"N. Yorks", England, c. 1901.`) == "N. Yorks, England|, c. 1901."
+}
+
+test "quotes protect anything" {
+  expect name_in(`" 4th Earl;` + "\n" + ` \"Bo\". (x". Bob.`) == `4th Earl; "Bo". (x|. Bob.`
+}
+
+test "notes follow one another" {
+  var scanner = scan.new(" (a.\n b; (c))(d) ; Bob.")
+  expect read_notes(edit scanner) == ["a. b; (c)", "d"]
+  expect scanner.rest == " ; Bob."
+}
+
+test "a period that could be a gap is never guessed at" {
+  text = each(
+    "Charles I. Oliver Cromwell.",
+    "Knoedler & Co. Ann Lee.",
+    "Knoedler & Co. private collection.",
+    "Ann Lee, Jr. Bob Ray.",
+    "Acme Mfg. Company.",
+    "Acme Manuf. Ltd.",
+    "Cav. Rossi.",
+    "Amartya Sen. Ann Lee.",
+    "Ann Lee.; Bob Ray.",
+    "Ann Lee. van Gogh.",
+    "Madame B.",
+  )
+  expect name_in(text) fails Mistake { at: text.find_or_end('.'), problem: :unclear_period }
+  expect place_in("Washington, D.C. Ann Lee.") fails Mistake { at: 15, problem: :unclear_period }
+  expect place_in("Bond St. Ann Lee.") fails Mistake { at: 7, problem: :unclear_period }
+}

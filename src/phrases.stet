@@ -11,7 +11,8 @@ import ./words
 // Reports what's next as `expected`, unless there's something more useful to say about it.
 pub fn unexpected(scanner: Scanner, expected: Problem) -> Mistake {
   problem = match scanner.peek() {
-    none | some(',' | ';' | '"' | '(') => expected
+    none | some(',' | ';' | '(') => expected
+    some('"') => :partly_quoted
     some('0'..='9') => :bare_digit
     some(c) => if words.is_word_char(c) { expected } else { :bare_character }
   }

@@ -1,0 +1,93 @@
+import ./mistakes { Problem }
+
+fn year(number: dates.Year) -> Date { Date { when: :year(number) } }
+
+test "a paragraph with every part" {
+  paragraph = """
+    Mrs. J. P. Morgan (1842-1924), St. Louis, Missouri (?), c. 1901-1910? (lot 4; see p. 12) (a gift);
+    "Gallery 291", until 1915. Ann Lee (dealer). National Gallery of Art, Washington, D.C.
+    """
+  expect read_paragraph(paragraph).owners == [
+    Owner {
+      name: "Mrs. J. P. Morgan",
+      name_notes: ["1842-1924"],
+      place: "St. Louis, Missouri",
+      place_notes: ["?"],
+      acquired: Date { ..year(1901), circa: true },
+      released: Date { ..year(1910), uncertain: true },
+      notes: ["lot 4; see p. 12", "a gift"],
+      then: :direct,
+    },
+    Owner { name: "Gallery 291", released: year(1915), then: :possible_gap },
+    Owner { name: "Ann Lee", notes: ["dealer"], then: :possible_gap },
+    Owner { name: "National Gallery of Art", place: "Washington, D.C.", then: :end },
+  ]
+}
+
+// The ^ marks the spot that the mistake has to point to.
+fn expect_mistake(marked: Str, problem: Problem) {
+  expect read_paragraph(marked.replace("^", "")) fails Mistake {
+    at: marked.find_or_end('^'),
+    problem,
+  }
+}
+
+test "a missing or misplaced mark" {
+  expect_mistake("Ann Lee^ ", :no_last_period)
+  expect_mistake(`"Lee & Co."^`, :no_last_period)
+  expect_mistake(
+    each("^", "^.", "Ann Lee;^", "Ann Lee; ^; Bob.", "Ann, 1901. ^(a)."),
+    :expected_name,
+  )
+  expect_mistake(each("Ann, ^.", "Ann, Rome, ^; Bob."), :expected_place)
+  expect_mistake("Ann Lee ^. Bob.", :space_before_period)
+  expect_mistake(each("Ann, 1901^.Bob.", "Ann (a)^..", `Ann Lee^."Bob".`), :no_space_after_period)
+  expect_mistake("Ann Lee^.Bob Ray.", :stray_period)
+  expect_mistake(each("Ann, 1901^, Bob.", "Ann (a) ^Lee.", "Ann, 1901 ^or 1902."), :expected_mark)
+}
+
+test "a date is never swallowed by a name or a place" {
+  expect_mistake(each("Ann ^1901.", "Ann, Rome ^1901.", "Ann, in ^1901."), :bare_digit)
+  expect_mistake(each("Ann, by ^descent.", "Ann, Rome (a), ^Italy."), :expected_date)
+  expect_mistake("John Spencer, ^1st Earl Spencer.", :expected_date)
+}
+
+test "text that needs protecting" {
+  expect_mistake(
+    each("Ann ^[b. 1850; d. 1920].", "^“A; B”.", "Ann^: Bob.", "Ann^\u{37e} Bob.", "Ann^)."),
+    :bare_character,
+  )
+  expect_mistake(`Ann ^"Nan" Lee.`, :partly_quoted)
+  expect_mistake(each(`"Ann Lee", ^Jr.`, "Ann Lee (a), ^Jr., Rome."), :misplaced_suffix)
+  expect_mistake(`Ann; ^"Bob.`, :unclosed_quote)
+  expect_mistake("Ann ^(a; Bob.", :unclosed_note)
+  expect_mistake(`^" ".`, :empty_quote)
+  expect_mistake("Ann ^().", :empty_note)
+  expect_mistake(each("Ann (a^\u{1b}).", "Ann Lee.^\r\rBob Ray."), :control_character)
+}
+
+// Scraps that the convention treats in different ways.
+table Scrap | text: Str {
+  word      | "Lee"
+  name      | "Ann Lee"
+  initial   | "J."
+  suffix    | "Co."
+  space     | " "
+  comma     | ", "
+  semicolon | "; "
+  period    | ". "
+  quote     | `"`
+  open      | "("
+  close     | ")"
+  escape    | `\`
+  year      | "1901"
+  accent    | "é"
+}
+
+test "any text is read or refused at a spot inside it" (scraps: List<Scrap>) {
+  text = scraps.map(scrap => scrap.text).join("") + "."
+  _ = read_paragraph(text) catch mistake {
+    expect text.slice(0, mistake.at) is not none
+    return
+  }
+}

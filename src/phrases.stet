@@ -44,8 +44,9 @@ fn read_enclosed(edit scanner: Scanner, enclosure: Enclosure) -> Phrase {
   _ = scanner.eat(scanner.text[start..end])
 
   text = content.utf8() else panic("removing backslashes leaves valid UTF-8")
-  if text.is_blank() { fail Mistake { at: start, problem: enclosure.empty } }
-  text.words().list().join(" ")
+  phrase = text.words().list().join(" ")
+  if phrase.is_empty() { fail Mistake { at: start, problem: enclosure.empty } }
+  phrase
 }
 
 // `rest` is the text after a period.

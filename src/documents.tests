@@ -1,0 +1,35 @@
+fn names_in(prose: Str) -> List<List<Text>> {
+  read(:prose, "f", prose).map(timeline => timeline.owners.map(owner => "{owner.name}"))
+}
+
+// Returns the first line of each message.
+fn complaints(format: Format, file: [u8]) -> List<Text> {
+  _ = read(format, "f", file) catch e { return e.messages.map(text => "{text.cut('\n').0}") }
+  []
+}
+
+test "blank lines separate records, and other line breaks are spaces" {
+  prose = "\u{feff}\nAnn\nLee; Bob Ray.\n Cy.\n \t\n\nDee.".replace("\n", each("\n", "\r\n"))
+  expect names_in(prose) == [["Ann Lee", "Bob Ray", "Cy"], ["Dee"]]
+  expect names_in(each("", "\n \n")).is_empty()
+}
+
+test "each paragraph's mistake is reported, and a note can't run into the next one" {
+  expect complaints(:prose, "Ann;\nZoë (a.\n\nBob.\n\nb) Cy.\n\nDee\n") == [
+    "f:2:5: this parenthesis is never closed",
+    "f:6:2: this character is only allowed inside straight quotes or a note",
+    "f:8:4: a paragraph has to end with a period",
+  ]
+}
+
+test "bytes that aren't UTF-8 are pointed to" {
+  expect complaints(each(Format.all), concat(["é\nZo", [0xeb], "."]))
+    == ["f:2:3: this isn't UTF-8 text"]
+}
+
+test "a mistake in JSON is pointed to" {
+  expect complaints(:json, `[{"owners": [` + "\n" + `  {"name": "", "then": "end"}]}]`) == [
+    `f:2:12: "[0].owners[0].name": must be one line that isn't empty, with only single spaces between its words`,
+  ]
+  expect complaints(:json, "[\n é")[0].starts_with("f:2:2: ")
+}

@@ -4,8 +4,9 @@ import ./words { Kind }
 // Where a word is in its name, or in its part of a place.
 pub type Position =
   | first
-  | after_proper_word  // as St. is in Bond St.
-  | later
+  | after_title        // as Theo is in Mrs. Theo
+  | after_link         // as Mrs is in Mr. and Mrs
+  | after_proper_word  // as St is in Bond St
 
 // What follows the period.
 pub type Next =
@@ -31,17 +32,19 @@ type Class =
   | suspect
   | full
 
-// A name of one word is suspect, since that's where most titles that aren't listed would be.
+// A name's first word is suspect, and so is a short one after a title, since that's where an
+// abbreviation that isn't listed would usually be, as in Cav. Rossi or Dr. med. Roth.
 table classify(kind: Kind, is_in_name: Bool, position: Position) -> Class {
-  :initial                                  | true | _                => :leading
-  :numeral                                  | true | :first           => :leading
-  :joined_initials or :title                | true | :first or :later => :leading
-  :prefix                                   | _    | :first or :later => :leading
-  :joined_initials or :suffix               | _    | _                => :closing
-  :initial or :numeral or :title or :prefix | _    | _                => :two_way
-  :suspect                                  | _    | _                => :suspect
-  :full                                     | true | :first           => :suspect
-  :full                                     | _    | _                => :full
+  :initial                                  | true | _                                     => :leading
+  :numeral                                  | true | :first                                => :leading
+  :joined_initials or :title                | true | :first or :after_title or :after_link => :leading
+  :prefix                                   | _    | :first or :after_title or :after_link => :leading
+  :joined_initials or :suffix               | _    | _                                     => :closing
+  :initial or :numeral or :title or :prefix | _    | _                                     => :two_way
+  :suspect                                  | _    | _                                     => :suspect
+  :short or :full                           | true | :first                                => :suspect
+  :short                                    | true | :after_title                          => :suspect
+  :short or :full                           | _    | _                                     => :full
 }
 
 table role_by_class(class: Class, next: Next) -> Role {
@@ -56,10 +59,12 @@ table role_by_class(class: Class, next: Next) -> Role {
 
 pub fn role(kind: Kind, is_in_name: Bool, position: Position, next: Next) -> Role {
   // No gap is invented: only a full word is ever followed by one.
-  claim if result == :ends_entry and next != :end { kind == :full and next is :capital | :quote }
+  claim if result == :ends_entry and next != :end {
+    kind is :short | :full and next is :capital | :quote
+  }
 
   // No gap is hidden: a full word only keeps its period before a comma, where no gap could be.
-  claim if kind == :full and next != :comma { result is :ends_entry | :unclear }
+  claim if kind is :short | :full and next != :comma { result is :ends_entry | :unclear }
 
   // Nor does a word that can end a name, such as Jr., run on into what could be the next owner.
   claim if kind == :suffix and next is :capital | :lower_case | :quote { result == :unclear }
@@ -67,6 +72,9 @@ pub fn role(kind: Kind, is_in_name: Bool, position: Position, next: Next) -> Rol
   // The ordinary cases aren't refused.
   claim if kind == :initial and is_in_name and next == :capital { result == :in_word }
   claim if kind == :full and position != :first and next == :capital { result == :ends_entry }
+  claim if kind == :short and position == :after_proper_word and next == :capital {
+    result == :ends_entry
+  }
 
   role_by_class(classify(kind, is_in_name, position), next)
 }

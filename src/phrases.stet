@@ -65,7 +65,9 @@ fn what_follows(rest: Str) -> Next {
 }
 
 fn position_after(previous: Str?) -> Position {
-  if words.is_proper(previous else return :first) { :after_proper_word } else { :later }
+  word = previous else return :first
+  if words.kind_of(word.trim_suffix(".")) is :title | :prefix { return :after_title }
+  if word == "&" or words.starts_in_lower_case(word) { :after_link } else { :after_proper_word }
 }
 
 // Reads an unquoted word, with its period if that's part of it. A period that ends the entry is

@@ -31,6 +31,7 @@ test "initials and abbreviations stay in the name" {
 test "a period after a full word is left for the entry" {
   expect name_in("Ann Lee. Bob Ray.") == "Ann Lee|. Bob Ray."
   expect name_in("Ann\n  Lee.") == "Ann Lee|."
+  expect name_in("Mr. Smith. Dr. Jones.") == "Mr. Smith|. Dr. Jones."
   expect name_in("Knoedler.") == "Knoedler|."
   expect place_in("Paris, France. Bob Ray.") == "Paris, France|. Bob Ray."
 }
@@ -64,6 +65,7 @@ test "a period that could be a gap is never guessed at" {
     "Acme Mfg. Company.",
     "Acme Manuf. Ltd.",
     "Cav. Rossi.",
+    "Mrs Theo. Smith.",
     "Amartya Sen. Ann Lee.",
     "Ann Lee.; Bob Ray.",
     "Ann Lee. van Gogh.",
@@ -71,5 +73,6 @@ test "a period that could be a gap is never guessed at" {
   )
   expect name_in(text) fails Mistake { at: text.find_or_end('.'), problem: :unclear_period }
   expect place_in("Washington, D.C. Ann Lee.") fails Mistake { at: 15, problem: :unclear_period }
+  expect name_in("Dr. med. Roth.") fails Mistake { at: 7, problem: :unclear_period }
   expect place_in("Bond St. Ann Lee.") fails Mistake { at: 7, problem: :unclear_period }
 }

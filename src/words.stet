@@ -32,6 +32,7 @@ pub type Kind =
   | prefix
   | suffix
   | suspect  // not listed, but spelled like an abbreviation
+  | short    // a full word of up to four letters, as far as spelling can tell
   | full
 
 fn is_accent(c: Char) -> Bool {
@@ -80,17 +81,13 @@ pub fn kind_of(word: Str) -> Kind {
   if suffixes.has(word) or suffixes.has(part) { return :suffix }
   if titles.has(part) { return :title }
   if prefixes.has(part) { return :prefix }
-  if not is_initial(part) {
-    return if looks_abbreviated(part) { :suspect } else { :full }
+  if is_initial(part) {
+    if word.has('.') { return :joined_initials }
+    return if part is "I" | "V" | "X" { :numeral } else { :initial }
   }
 
-  if word.has('.') {
-    :joined_initials
-  } else if part is "I" | "V" | "X" {
-    :numeral
-  } else {
-    :initial
-  }
+  if looks_abbreviated(part) { return :suspect }
+  if part.char_count() <= 4 { :short } else { :full }
 }
 
 // Returns the offset of the first period that's wrongly inside `word`, as in Smith.Jones. The right
@@ -114,11 +111,3 @@ pub fn find_stray_period(word: Str) -> Size? {
 pub fn extends_name_after_comma(word: Str) -> Bool { after_comma.has(word.trim_suffix(".")) }
 
 pub fn is_joiner(word: Str) -> Bool { joiners.has(word) or suffixes.has(word.trim_suffix(".")) }
-
-// Returns true for a word that could be the last of a name but for what follows it, such as the
-// Bond of Bond St., and false for the likes of "and" and "Mrs.".
-pub fn is_proper(word: Str) -> Bool {
-  word != "&"
-    and not starts_in_lower_case(word)
-    and kind_of(word.trim_suffix(".")) is not :title | :prefix
-}

@@ -6,7 +6,8 @@ test "each kind of word" {
   expect kind_of("St") == :prefix
   expect kind_of(each("Jr", "Co", "Ph.D")) == :suffix
   expect kind_of(each("Mfg", "MRS", "co", "d'A", "王")) == :suspect
-  expect kind_of(each("Smith", "Christie's", "Lynn", "NY", "VIII", "Böhm", "北京")) == :full
+  expect kind_of(each("Lynn", "NY", "VIII", "Böhm", "北京")) == :short
+  expect kind_of(each("Smith", "Christie's")) == :full
 }
 
 test "a period inside a word has to join abbreviations" {

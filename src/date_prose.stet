@@ -1,6 +1,7 @@
 // Reads and writes an owner's dates, such as "by 1901? until c. March 1910".
 import scan { Scanner }
 import time
+import unicode
 import ./dates { Bound, Century, Date, Decade, Span, Year }
 import ./mistakes { Mistake, Problem }
 import ./spacing
@@ -111,15 +112,15 @@ fn read_date(edit scanner: Scanner) -> Date {
   Date { when, bound, circa, uncertain: scanner.eat("?") }
 }
 
-// Returns true if what comes next has to be read as dates, and so can't be a place.
+// Returns true if what comes next has to be read as dates, and so can't be a place. That includes
+// a date that's been left unfinished, such as "by" or "?".
 pub fn is_at_dates(scanner: Scanner) -> Bool {
   var ahead = scanner
-  spacing.eat_word(edit ahead, "from")
-    or spacing.eat_word(edit ahead, "until")
-    or eat_bound(edit ahead) is not none
-    or eat_circa(edit ahead)
-    or is_at_digit(ahead)
-    or (eat_month(edit ahead) is not none and is_at_digit(ahead))
+  word = ahead.eat_chars_while(c => unicode.is_letter(c))
+  if word is "from" | "until" | "circa" or Bound.from_name(word) is not none { return true }
+  if word is "c" | "ca" { return ahead.rest.starts_with(".") }
+  if word.is_empty() { return is_at_digit(ahead) or ahead.rest.starts_with("?") }
+  time.month_names.has(word) and is_at_digit(spacing.past(ahead))
 }
 
 // Consumes the dash or the "until" that comes between two dates.

@@ -49,6 +49,7 @@ test "a missing or misplaced mark" {
 test "a date is never swallowed by a name or a place" {
   expect_mistake(each("Ann ^1901.", "Ann, Rome ^1901.", "Ann, in ^1901."), :bare_digit)
   expect_mistake(each("Ann, by ^descent.", "Ann, Rome (a), ^Italy."), :expected_date)
+  expect_mistake(each("Ann, ^?; Bob.", "Ann, Rome, ^before; Bob."), :expected_date)
   expect_mistake("John Spencer, ^1st Earl Spencer.", :expected_date)
 }
 

@@ -2,6 +2,8 @@
 // where such text ends.
 import ./mistakes { Mistake, Problem }
 
+part enclosure_proofs
+
 pub table Enclosure | open: u8 | close: u8 | unclosed: Problem | empty: Problem {
   quotes            | '"'      | '"'       | :unclosed_quote   | :empty_quote
   parentheses       | '('      | ')'       | :unclosed_note    | :empty_note
@@ -17,9 +19,18 @@ fn Enclosure.can_escape(self, byte: u8) -> Bool {
 // offset just past its closing mark. Parentheses may nest.
 pub fn Enclosure.read(self, source: [u8], start: Size) -> (List<u8>, Size) {
   require start < source.size
+  spec expected = reading(self, source[start + 1..], 0, false, [])
+  claim succeeds == (expected is not none)
+  claim if succeeds {
+    expected is some(found)
+      and result.0 == found.content
+      and result.1 == source.size - found.bytes_left
+  }
 
   var content = List<u8>(), depth = 0, is_escaped = false
   for at in start + 1..source.size {
+    invariant reading(self, source[at..], depth, is_escaped, content) == expected
+
     byte = source[at]
     if is_escaped {
       if not @can_escape(byte) { fail Mistake { at: at - 1, problem: :bad_escape } }
@@ -43,8 +54,12 @@ pub fn Enclosure.read(self, source: [u8], start: Size) -> (List<u8>, Size) {
 // Returns true if the marks in `content` all come in pairs, and so need no escapes. Quotation marks
 // never do, since the first one would close the enclosure.
 fn Enclosure.nests(self, content: [u8]) -> Bool {
+  claim result == is_balanced(self, content, 0)
+
   var depth = 0
-  for byte in content {
+  for at, byte in content {
+    invariant is_balanced(self, content[at..], depth) == is_balanced(self, content, 0)
+
     if byte == @close {
       if depth == 0 { return false }
       depth -= 1
@@ -58,9 +73,14 @@ fn Enclosure.nests(self, content: [u8]) -> Bool {
 
 // Returns `content` between the marks, with the escapes that it needs.
 pub fn Enclosure.write(self, content: [u8]) -> List<u8> {
+  claim result == [@open] + escaped(self, content, is_balanced(self, content, 0)) + [@close]
+
   nests = @nests(content)
   var written: List<u8> = [@open]
-  for byte in content {
+  for at, byte in content {
+    invariant written + escaped(self, content[at..], nests)
+      == [@open] + escaped(self, content, nests)
+
     if byte == backslash or (not nests and @can_escape(byte)) { written.push(backslash) }
     written.push(byte)
   }

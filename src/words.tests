@@ -1,13 +1,17 @@
+fn expect_kind(kind: Kind, samples: Str) {
+  for word in samples.words() { expect (word, kind_of(word)) == (word, kind) }
+}
+
 test "each kind of word" {
-  expect kind_of(each("J", "É", "E\u{301}", "v", "Ж", "Jean-B")) == :initial
-  expect kind_of(each("I", "V", "X")) == :numeral
-  expect kind_of(each("J.P", "J.-P", "D.C", "S.p.A")) == :joined_initials
-  expect kind_of(each("Mrs", "Thos", "Lt.-Col")) == :title
-  expect kind_of("St") == :prefix
-  expect kind_of(each("Jr", "Co", "Ph.D")) == :suffix
-  expect kind_of(each("Mfg", "MRS", "co", "d'A", "王")) == :suspect
-  expect kind_of(each("Lynn", "NY", "VIII", "Böhm", "北京")) == :short
-  expect kind_of(each("Smith", "Christie's")) == :full
+  expect_kind(:initial, "J É E\u{301} v Ж Jean-B")
+  expect_kind(:numeral, "I V X")
+  expect_kind(:joined_initials, "J.P J.-P D.C S.p.A")
+  expect_kind(:title, "Mrs Thos Lt.-Col")
+  expect_kind(:prefix, "St")
+  expect_kind(:suffix, "Jr Co Ph.D")
+  expect_kind(:suspect, "Mfg MRS co d'A 王")
+  expect_kind(:short, "Lynn NY VIII Böhm 北京")
+  expect_kind(:full, "Smith Christie's")
 }
 
 test "a period inside a word has to join abbreviations" {

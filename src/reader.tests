@@ -92,3 +92,31 @@ test "any text is read or refused at a spot inside it" (scraps: List<Scrap>) {
     return
   }
 }
+
+// Entries with punctuation in them, written by hand from CONVENTION.md, and what they have to give.
+table Entry | prose: Str                       | owner_name: Str {
+  plain     | "Ann Lee"                        | "Ann Lee"
+  initials  | "Mrs. J. P. Morgan"              | "Mrs. J. P. Morgan"
+  junior    | "Bob Ray, Jr., St. Louis"        | "Bob Ray, Jr."
+  company   | "Lee & Co. (closed. Sold; lost)" | "Lee & Co."
+  dated     | "Cy, c. 1901-c. 1910?"           | "Cy"
+  quoted    | `"Dee; Eve. Fay."`               | "Dee; Eve. Fay."
+  escaped   | `"Gus \"; Hal" (a\); b (c. d))`  | `Gus "; Hal`
+}
+
+test "the transfers and gaps are exactly the marks between entries" (
+  earlier: List<(Entry, Bool)>,
+  last: Entry,
+  is_wrapped: Bool,
+) {
+  var text = "", expected = List<(Text, Then)>()
+  for (entry, has_gap) in earlier {
+    text.add(entry.prose + if has_gap { ". " } else { "; " })
+    expected.push((entry.owner_name, if has_gap { :possible_gap } else { :direct }))
+  }
+
+  text.add("{last.prose}.")
+  expected.push((last.owner_name, :end))
+  owners = read_paragraph(if is_wrapped { text.replace(" ", "\r\n  ") } else { text }).owners
+  expect owners.map(owner => ("{owner.name}", owner.then)) == expected
+}

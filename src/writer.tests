@@ -78,6 +78,7 @@ fn Draft.owner(self, then: Then) -> Owner {
 
 fn expect_round_trip(timeline: Timeline) {
   expect reader.read_paragraph(write_paragraph(timeline)) == timeline
+  expect timelines.from_json(timelines.to_json([timeline])) == [timeline]
 }
 
 test "any timeline reads back the same" (earlier: List<(Draft, Bool)>, last: Draft) {

@@ -22,6 +22,14 @@ fn refuse_control_characters(paragraph: Str) {
 
 // Reads the mark that ends an owner's entry, and the white space after it.
 fn read_mark(edit scanner: Scanner) -> Then {
+  spec mark = spacing.past(old scanner).peek_byte()
+  claim if succeeds {
+    (result == :direct) == (mark == ';') and (result != :direct) == (mark == '.')
+  }
+
+  claim if succeeds and result == :end { scanner.is_at_end() }
+  claim if mark == ';' { succeeds }
+
   entry_end = scanner.offset()
   is_spaced = spacing.skip(edit scanner)
   at = scanner.offset()

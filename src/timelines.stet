@@ -54,7 +54,11 @@ pub data Timeline { owners: Owners }
 pub Owner is Json { omits_defaults = true }
 pub Timeline is Json
 
-pub fn to_json(timelines: List<Timeline>) -> Text { json.pretty(json.encode(timelines)) }
+pub fn to_json(timelines: List<Timeline>) -> Text {
+  claim json.try_decode<List<Timeline>>(result) == timelines
+
+  json.pretty(json.encode(timelines))
+}
 
 // An unknown field is refused, or a misspelled "uncertain" would make a date certain.
 pub fn from_json(source: Str) -> List<Timeline> { json.decode_strict<List<Timeline>>(source) }

@@ -19,3 +19,12 @@
 5. Text that breaks the convention gets an error that points to the spot, and is never guessed at.
 6. If any input has a mistake, nothing is printed as a result, so half a record is never taken for
    all of it.
+
+## Other rules
+CONVENTION.md is the full statement of the prose and of the timeline format.
+- The records of several files are printed as one list, in order, with nothing to say which file
+  each came from.
+- Prose with no paragraphs gives `[]`, and `[]` gives no prose. An empty file isn't valid JSON.
+- A file that can't be read stops the run, and is reported in place of any mistakes before it.
+- An error's column counts characters, from 1.
+- Words such as "possibly" and "sold to" have no special meaning, and stay in the name.

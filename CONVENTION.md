@@ -1,0 +1,144 @@
+# The convention
+
+## Records
+A file is UTF-8 text, and may begin with a byte-order mark. Each paragraph is one artwork's record,
+and blank lines separate paragraphs. Inside a paragraph, any run of spaces, tabs and line breaks (LF
+or CR LF) counts as one space, even in quotes and notes. Other control characters are errors.
+
+A record names its owners in order, with an entry for each:
+
+    record = entry { ("; " | ". ") entry } "."
+    entry  = name notes [ "," place notes ] [ "," dates notes ]
+    name   = words | quoted
+    place  = (words | quoted) { "," (words | quoted) }
+    notes  = { "(" text ")" }
+
+| After an entry | Means |
+|-|-|
+| `;` | The work passed directly to the next owner. |
+| `.` and a space | There may be a gap before the next owner. |
+| `.` at the end of the paragraph | The record ends. This period is required. |
+
+A period can't have a space before it. Spaces around commas, semicolons and notes are optional.
+
+## Names and places
+The name runs to the first comma, and the place from there to the dates, so `Ann Lee, Paris, France`
+is Ann Lee in "Paris, France". The exception is a comma before one of these words, with or without
+a period, which goes on with the name, as in `John D. Rockefeller, Jr., New York`. None of them can
+begin an unquoted part of a place.
+
+> Bt Esq II III IV Inc Jr LLC Ltd M.D Ph.D Sr
+
+Unquoted words can have letters and accents of any script, the characters `& ' ‘ ’ - – / ?`, and the
+periods that are described below. Anything else, including a digit, needs quotes.
+
+### Protecting a name
+**Straight double quotes around a whole name or place protect everything in it.** Inside them, write
+`\"` for a quotation mark and `\\` for a backslash. No other backslash is allowed, and quotes can't
+be empty. A part of a place can also have its own quotes. The mark that ends the entry goes outside.
+
+    "Charles I". "Knoedler & Co.". "Charles, 2nd Duke of Richmond", "N. Yorks", England; "Ann \"Nan\" Lee".
+
+### Periods without quotes
+These abbreviations are known, in just these spellings:
+
+| Kind | Words |
+|-|-|
+| Initial | Any one letter that has upper and lower cases |
+| Joined initials | `J.P.`, `J.-P.`, `D.C.` and so on |
+| Title | Adm Brig Capt Cdr Col Dr Fr Gen Gov Hon Lieut Lt Maj Messrs Mgr Mlle Mlles MM Mme Mmes Mr Mrs Ms Msgr Prof Rev Revd Rt Sen Sgt Sig Sra Benj Chas Edw Geo Jas Jos Robt Saml Thos Wm |
+| Prefix | Ft Mt St Sta Ste |
+| Suffix | Ave Bros Bt Cie Co Corp Esq Inc Jr Ltd Ph.D Rd Sr |
+
+In a word with hyphens or slashes, the last part counts. A period can only be inside a word in
+`Ph.D.`, or after an initial, a title or a prefix and before a hyphen or another initial with its
+period, as in `Lt.-Col.` and `J.P.`
+
+A period at the end of a word is read by the first of these rules that fits:
+
+1. **Before a comma,** it's part of the word: `Merion, Pa., 1912`.
+2. **After a known abbreviation,** it's part of the word if a semicolon, a note, a suffix, `&`,
+   `and`, `et` or `of` comes next: `Knoedler & Co.; Ann Lee`.
+3. **After a leading abbreviation,** it's part of the word if any other word comes next:
+   `Mrs. J. P. Morgan`. A word is *proper* here unless it's `&`, a title or a prefix, or begins in
+   lower case. The leading abbreviations are:
+   - in a name, an initial, though `I`, `V` and `X` only as the first word;
+   - in a name, a title or joined initials, unless a proper word is just before;
+   - in a name or a place, a prefix, unless a proper word is just before.
+4. **At the end of the paragraph,** the period of a suffix, or of joined initials that aren't
+   leading, is part of the word and also ends the record: `Washington, D.C.` After a word that
+   isn't a known abbreviation, it only ends the record.
+5. **After a full word,** it's a gap, unless what comes next is one of the things in rule 2, or
+   begins in lower case. A word is *full* unless it's a known abbreviation, or could well be an
+   unknown one, because it:
+   - is the first word of a name (`Cav. Rossi`);
+   - has up to four letters, and follows a title or a prefix in a name (`Dr. med. Roth`);
+   - is a known abbreviation in other capitals (`MRS.`), or one letter of a script without cases;
+   - has a lower-case letter, and either is ASCII with none of a, e, i, o, u and y (`Mfg.`), or ends
+     in a capital (`d'A.`).
+6. **Any other period is an error,** since it could be read in two ways. Quotes settle it.
+
+| Refused | If it's a gap | If it's one name or place |
+|-|-|-|
+| `Henry V. Ann Lee.` | `"Henry V". Ann Lee.` | `"Henry V. Ann Lee".` |
+| `Lee & Co. Fine Art.` | `"Lee & Co.". Fine Art.` | `"Lee & Co. Fine Art".` |
+| `Cav. Rossi.` | `"Cav". Rossi.` | `"Cav. Rossi".` |
+| `Ann Lee, Bond St. Gallery.` | `Ann Lee, "Bond St.". Gallery.` | `Ann Lee, "Bond St. Gallery".` |
+
+Spelling can't settle everything, so **two kinds of name must be quoted, though the program can't
+tell if they aren't:**
+- One with an unknown abbreviation that passes for a full word. Write `"Acme Manuf. Company"`, or
+  rule 5 reads a gap.
+- One that ends in a leading abbreviation, before a gap. Write `"Madame B.". Ann Lee`, or rule 3
+  reads one name.
+
+## Notes
+A note is any text in parentheses, and can't be empty. Semicolons, periods and quotation marks mean
+nothing inside it, and parentheses may nest. Write `\(` or `\)` for a parenthesis that has no
+partner, and `\\` for a backslash. No other backslash is allowed. Notes can follow the name, the
+place and the dates, but can't come in the middle of one.
+
+## Dates
+
+    dates = [ "from" ] date [ ("-" | "–" | "until") date ] | "until" date
+    date  = [ "before" | "by" | "after" ] [ "c." | "ca." | "circa" ] span [ "?" ]
+    span  = 1901 | March 1901 | 5 March 1901 | March 5, 1901 | 1920s | 18th century
+
+The first date is when the owner acquired the work, and the one after the dash or `until` is when
+they parted with it. `c.` means about then, and `?` means perhaps then. Each applies to one date, so
+in `1901-1910?` only 1910 is in doubt.
+
+- Years run from 100 to 9999 and are written in full, so `1901-10` is an error. Centuries run from
+  the 1st to the 99th. `1900s` is a decade.
+- Months are written in full, in English. A day has to exist in the Gregorian calendar.
+- An owner can't part with a work before acquiring it. That's only an error if it's certain, so not
+  if either date has `c.` or `?`, if the first has `before` or `by`, or if the second has `after`.
+- What follows a comma is read as dates if it begins with a digit, with `?`, with a month and a
+  number, or with one of the words in the first two lines above. A place like that needs quotes, and
+  wording such as "by descent" goes in a note.
+
+# Timelines
+A file of timelines is a JSON list, with an object `{"owners": [...]}` for each record. Each owner
+has these fields, of which `name` and `then` are required. An unknown or repeated field is an error.
+
+| Field | Holds |
+|-|-|
+| `name`, `place` | Text, without the quotes and escapes of prose |
+| `acquired`, `released` | A date. They can't run backward, just as in prose. |
+| `notes` | A list of the notes at the end of the entry |
+| `name_notes` | Notes between the name and a place or date, so one of those has to be there |
+| `place_notes` | Notes between the place and a date, so both have to be there |
+| `then` | `"direct"` or `"possible_gap"`, or for the last owner alone, `"end"` |
+
+Text can't be empty, and can't have control characters, line breaks, two spaces in a row, or a
+space at either end, since prose couldn't keep them.
+
+| A date's field | Holds |
+|-|-|
+| `when` (required) | `{"year": 1901}`, `{"month": "1901-03"}`, `{"day": "1901-03-05"}`, `{"decade": 1920}` or `{"century": 18}` |
+| `bound` | `"before"`, `"by"` or `"after"` |
+| `circa` | `true` for `c.` |
+| `uncertain` | `true` for `?` |
+
+`write` puts each record on one line, with quotes only where they're needed, and dates in one
+spelling. So a timeline always comes back the same, while prose comes back with the same meaning.

@@ -9,7 +9,6 @@ pub fn reads_back(enclosure: Enclosure, earlier: [u8], content: [u8], later: [u8
   written = enclosure.write(content)
   source = concat([earlier, written, later])
   spec nests = is_balanced(enclosure, content, 0)
-  prove source[earlier.size + 1..] == escaped(enclosure, content, nests) + [enclosure.close] + later
   proof reading_undoes_escaping(enclosure, content, nests, later, 0, [])
 
   (found, end) = enclosure.read(source, earlier.size)

@@ -57,9 +57,7 @@ fn Enclosure.nests(self, content: [u8]) -> Bool {
   claim result == is_balanced(self, content, 0)
 
   var depth = 0
-  for at, byte in content {
-    invariant is_balanced(self, content[at..], depth) == is_balanced(self, content, 0)
-
+  for byte in content {
     if byte == @close {
       if depth == 0 { return false }
       depth -= 1

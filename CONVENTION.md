@@ -51,8 +51,8 @@ These abbreviations are known, in just these spellings:
 | Suffix | Ave Bros Bt Cie Co Corp Esq Inc Jr Ltd Ph.D Rd Sr |
 
 In a word with hyphens or slashes, the last part counts. A period can only be inside a word in
-`Ph.D.`, or after an initial, a title or a prefix and before a hyphen or another initial with its
-period, as in `Lt.-Col.` and `J.P.`
+`Ph.D` and `M.D`, or after an initial, a title or a prefix and before a hyphen or another initial
+with its period, as in `Lt.-Col.` and `J.P.`
 
 A period at the end of a word is read by the first of these rules that fits:
 

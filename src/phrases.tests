@@ -1,3 +1,5 @@
+import ./convention
+
 // These return what was read, and what was left.
 fn name_in(text: Str) -> Text {
   var scanner = scan.new(text)
@@ -75,4 +77,46 @@ test "a period that could be a gap is never guessed at" {
   expect place_in("Washington, D.C. Ann Lee.") fails Mistake { at: 15, problem: :unclear_period }
   expect name_in("Dr. med. Roth.") fails Mistake { at: 7, problem: :unclear_period }
   expect place_in("Bond St. Ann Lee.") fails Mistake { at: 7, problem: :unclear_period }
+}
+
+test "no abbreviation in CONVENTION.md is ever followed by a gap" {
+  for word in convention.titles + convention.prefixes + convention.suffixes {
+    expect name_in("Acme {word}. Fine Art.") fails Mistake {
+      at: 5 + word.size,
+      problem: :unclear_period,
+    }
+
+    expect place_in("Acme {word}. Fine Art.") fails Mistake {
+      at: 5 + word.size,
+      problem: :unclear_period,
+    }
+
+    expect name_in("Acme {word}.; Bob.") == "Acme {word}.|; Bob."
+  }
+}
+
+test "each list in CONVENTION.md has its own effect" {
+  for title in convention.titles {
+    expect name_in("{title}. Holford.") == "{title}. Holford|."
+    expect place_in("{title}. Holford.") fails Mistake { at: title.size, problem: :unclear_period }
+  }
+
+  for prefix in convention.prefixes {
+    expect name_in("{prefix}. Croix.") == "{prefix}. Croix|."
+    expect place_in("{prefix}. Croix.") == "{prefix}. Croix|."
+  }
+
+  for suffix in convention.suffixes {
+    expect name_in("Acme Co. {suffix}.") == "Acme Co. {suffix}.|."
+  }
+
+  for joiner in convention.joiners {
+    expect name_in("Acme Co. {joiner} Sons.") == "Acme Co. {joiner} Sons|."
+  }
+
+  for word in convention.after_comma {
+    expect name_in("Henry Ford, {word}., Detroit.") == "Henry Ford, {word}.|, Detroit."
+    expect name_in("Henry Ford, {word}, Detroit.") == "Henry Ford, {word}|, Detroit."
+    expect place_in("Detroit, {word}.") fails Mistake { at: 9, problem: :misplaced_suffix }
+  }
 }

@@ -93,7 +93,7 @@ pub fn kind_of(word: Str) -> Kind {
 // Returns the offset of the first period that's wrongly inside `word`, as in Smith.Jones. The right
 // ones follow an abbreviation, and come before a hyphen or another initial, as in J.-P. and D.C.
 pub fn find_stray_period(word: Str) -> Size? {
-  if suffixes.has(word.trim_suffix(".")) { return none }
+  if word.trim_suffix(".") is "Ph.D" | "M.D" { return none }
 
   for at, byte in word.bytes {
     if byte != '.' or at == word.size - 1 { continue }

@@ -1,3 +1,5 @@
+import ./convention
+
 fn expect_kind(kind: Kind, samples: Str) {
   for word in samples.words() { expect (word, kind_of(word)) == (word, kind) }
 }
@@ -20,4 +22,12 @@ test "a period inside a word has to join abbreviations" {
   expect find_stray_period("J.P.Morgan") == 3
   expect find_stray_period("Co..") == 2
   expect find_stray_period(".Smith") == 0
+}
+
+test "the word lists are those of CONVENTION.md, with no word more or less" {
+  expect titles == Set.of(convention.titles)
+  expect prefixes == Set.of(convention.prefixes)
+  expect suffixes == Set.of(convention.suffixes)
+  expect after_comma == Set.of(convention.after_comma)
+  expect joiners == Set.of(convention.joiners)
 }

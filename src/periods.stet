@@ -69,7 +69,33 @@ pub fn role(kind: Kind, is_in_name: Bool, position: Position, next: Next) -> Rol
   // Nor does a word that can end a name, such as Jr., run on into what could be the next owner.
   claim if kind == :suffix and next is :capital | :lower_case | :quote { result == :unclear }
 
+  // A place can be the last thing before a gap, so there only a prefix that begins it, or follows a
+  // title or a linking word, runs on into another word: St. Louis, but not London W. Bob Ray.
+  claim if not is_in_name and next is :capital | :lower_case and result == :in_word {
+    kind == :prefix and position != :after_proper_word
+  }
+
+  // What has come to a proper word could be a whole name, so only an initial runs on from there,
+  // and not the I of Charles I. or the Sen of Amartya Sen.
+  claim if position == :after_proper_word
+      and next is :capital | :lower_case
+      and result == :in_word {
+    kind == :initial and is_in_name
+  }
+
+  // Nothing runs on into a quoted name, or loses the period that ends the record.
+  claim if next is :quote | :end { result != :in_word }
+  claim if result == :in_word_and_ends_record {
+    next == :end and kind is :suffix | :joined_initials
+  }
+
+  // Where an unlisted abbreviation would usually be, no word is trusted to be a full one.
+  claim if is_in_name and next != :end and result == :ends_entry {
+    position != :first and (position != :after_title or kind == :full)
+  }
+
   // The ordinary cases aren't refused.
+  claim if next == :comma { result == :in_word }
   claim if kind == :initial and is_in_name and next == :capital { result == :in_word }
   claim if kind == :full and position != :first and next == :capital { result == :ends_entry }
   claim if kind == :short and position == :after_proper_word and next == :capital {

@@ -79,6 +79,11 @@ test "a period that could be a gap is never guessed at" {
   expect place_in("Bond St. Ann Lee.") fails Mistake { at: 7, problem: :unclear_period }
 }
 
+test "a place never runs on into the next owner" {
+  ending = each("London W", "W", "I", "London S.W", "N.Y", "London Dr", "Bond St")
+  expect place_in("{ending}. Bob Ray.") fails Mistake { at: ending.size, problem: :unclear_period }
+}
+
 test "no abbreviation in CONVENTION.md is ever followed by a gap" {
   for word in convention.titles + convention.prefixes + convention.suffixes {
     expect name_in("Acme {word}. Fine Art.") fails Mistake {

@@ -43,7 +43,7 @@ fn read_timelines(format: Format, files: [cli.FileOrDash]) -> List<Timeline> {
 
 fn convert(command: Command) -> Text {
   match command {
-    :parse(files) => timelines.to_json(read_timelines(:prose, files)) + "\n"
+    :parse(files) => timelines.to_json(read_timelines(:prose, files))
     :write(files) => read_timelines(:json, files)
       .map(timeline => writer.write_paragraph(timeline) + "\n")
       .join("\n")

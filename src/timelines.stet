@@ -54,10 +54,17 @@ pub data Timeline { owners: Owners }
 pub Owner is Json { omits_defaults = true }
 pub Timeline is Json
 
+// Returns all that `parse` prints.
 pub fn to_json(timelines: List<Timeline>) -> Text {
+  // Nothing is lost, whether it's read by `write` or by a reader that skips unknown fields.
+  claim from_json(result) == timelines
   claim json.try_decode<List<Timeline>>(result) == timelines
 
-  json.pretty(json.encode(timelines))
+  text = json.pretty(json.encode(timelines)) + "\n"
+
+  // `from_json` would refuse one. `encode` is proved to write none, but `pretty` doesn't say so.
+  if json.has_lone_surrogate(text) { panic("indenting doesn't split a surrogate pair") }
+  text
 }
 
 // An unknown field is refused, or a misspelled "uncertain" would make a date certain.

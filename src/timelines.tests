@@ -39,3 +39,9 @@ test "what prose couldn't say is refused" {
 test "a misspelled field is refused" {
   expect owner_refusal(`"acquired":{"when":{"year":1901},"uncertian":true}`).contains("uncertian")
 }
+
+test "text that looks like half a surrogate pair is just text" {
+  name: Phrase = each(`\ud83d`, `\\ud83d`, `"\udc00`, "😀")
+  timeline = Timeline { owners: [Owner { name, then: :end }] }
+  expect from_json(to_json([timeline])) == [timeline]
+}

@@ -110,9 +110,13 @@ in `1901-1910?` only 1910 is in doubt.
 
 - Years run from 100 to 9999 and are written in full, so `1901-10` is an error. Centuries run from
   the 1st to the 99th. `1900s` is a decade.
+- Words and numbers have spaces between them. Spaces are optional around a dash and after `c.` or
+  `ca.`, and a `?` can't have one before it.
 - Months are written in full, in English. A day has to exist in the Gregorian calendar.
 - An owner can't part with a work before acquiring it. That's only an error if it's certain, so not
   if either date has `c.` or `?`, if the first has `before` or `by`, or if the second has `after`.
+  Otherwise it's certain if the second span ends before the first begins. For this, a century takes
+  in the years at both of its ends, so the 19th runs from 1800 to 1900.
 - What follows a comma is read as dates if it begins with a digit, with `?`, with a month and a
   number, or with one of the words in the first two lines above. A place like that needs quotes, and
   wording such as "by descent" goes in a note.

@@ -68,7 +68,7 @@ fn read_after_month(edit scanner: Scanner, month: time.Month) -> Span {
   at = scanner.offset()
   var ahead = scanner
   day = eat_number(edit ahead)
-  if day is some(0..=99) and spacing.eat_word(edit ahead, ",") {
+  if day is some(0..=99) and spacing.eat_comma(edit ahead) {
     scanner = ahead
     return finish_day(edit scanner, month, day, at)
   }
@@ -84,8 +84,8 @@ fn read_span(edit scanner: Scanner) -> Span {
   var ahead = scanner
   number = eat_number(edit ahead)
   suffix = ahead.eat_chars_while(c => c is 'a'..='z')
-  _ = spacing.skip(edit ahead)
-  if suffix.is_empty() and eat_month(edit ahead) is some(month) {
+  is_spaced = spacing.skip(edit ahead)
+  if is_spaced and suffix.is_empty() and eat_month(edit ahead) is some(month) {
     scanner = ahead
     return finish_day(edit scanner, month, number, at)
   }

@@ -1,3 +1,7 @@
+import random
+import ./date_model
+import ./drawing
+
 fn read_all(text: Str) -> (Date?, Date?) {
   var scanner = scan.new(text)
   found = read_dates(edit scanner)
@@ -27,6 +31,7 @@ test "other spellings are written the standard way" {
   expect rewritten(each("c.1901", "ca. 1901", "circa\n1901", "from c. 1901")) == "c. 1901"
   expect rewritten(each("1901-1910", "1901 – 1910", "from 1901 until 1910")) == "1901–1910"
   expect rewritten("March 5, 1901?-after 1910") == "5 March 1901? until after 1910"
+  expect rewritten(each("March 5,1901", "March 5 , 1901")) == "5 March 1901"
   expect rewritten("11th century-21st century") == "11th century until 21st century"
 }
 
@@ -47,6 +52,7 @@ test "a date that's wrong or unclear is refused" {
   }
 
   expect read_all("by descent") fails Mistake { at: 3, problem: :expected_date }
+  expect reading_of("5March 1901") is none
   expect read_all("1901-") fails Mistake { at: 5, problem: :expected_date }
   expect read_all("1910–1901") fails Mistake { at: 7, problem: :backward_dates }
 }
@@ -63,4 +69,25 @@ test "dates read back as they were written" (acquired: Date?, released: Date?) {
   } else {
     expect read_all(text) == (acquired, released)
   }
+}
+
+// Returns none if `text` is refused, or if only a part of it is read.
+fn reading_of(text: Str) -> (Date?, Date?)? {
+  var scanner = scan.new(text)
+  found = read_dates(edit scanner) catch _ { return none }
+  if spacing.past(scanner).is_at_end() { found } else { none }
+}
+
+test "dates are read and refused just as the model has it" (seed: Int) {
+  var rng = random.new(seed), accepted = 0
+  for _ in 0..100 {
+    drawn = drawing.with_slips(edit rng, drawing.draw_dates(edit rng), " |\n|?|,|-|.|s|0|by |c. ")
+    text = drawn.trim()
+    expected = date_model.dates_in(text)
+    if reading_of(text) != expected { panic("they disagree on {text}") }
+    if expected is not none { accepted += 1 }
+  }
+
+  // The comparison would say little if the texts were all of one kind.
+  expect 0 < accepted < 100
 }

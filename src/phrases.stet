@@ -20,14 +20,6 @@ pub fn unexpected(scanner: Scanner, expected: Problem) -> Mistake {
   Mistake { at: scanner.offset(), problem }
 }
 
-// Consumes a comma and the white space around it, but only if there is one.
-pub fn eat_comma(edit scanner: Scanner) -> Bool {
-  var ahead = spacing.past(scanner)
-  if not ahead.eat(",") { return false }
-  scanner = spacing.past(ahead)
-  true
-}
-
 fn peek_word(scanner: Scanner) -> Str {
   var ahead = scanner
   size = ahead.eat_chars_while(c => words.is_word_char(c)).size
@@ -103,7 +95,7 @@ fn read_bare(edit scanner: Scanner, is_in_name: Bool) -> Phrase {
     if is_at_word(ahead) {
       text.add(" ")
     } else if is_in_name
-        and eat_comma(edit ahead)
+        and spacing.eat_comma(edit ahead)
         and words.extends_name_after_comma(peek_word(ahead)) {
       text.add(", ")
     } else {
@@ -137,7 +129,7 @@ pub fn read_place(edit scanner: Scanner) -> Phrase {
   var place: Text = read_place_part(edit scanner)
   loop {
     var ahead = scanner
-    if not eat_comma(edit ahead) or date_prose.is_at_dates(ahead) { return place }
+    if not spacing.eat_comma(edit ahead) or date_prose.is_at_dates(ahead) { return place }
     scanner = ahead
     place.add(", {read_place_part(edit scanner)}")
   }

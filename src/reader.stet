@@ -55,13 +55,13 @@ fn read_owner(edit scanner: Scanner) -> Owner {
 
   // The latest notes only turn out to belong to the name or the place when another part follows.
   var notes = phrases.read_notes(edit scanner)
-  var has_more = phrases.eat_comma(edit scanner)
+  var has_more = spacing.eat_comma(edit scanner)
   if has_more { name_notes = notes }
 
   if has_more and not date_prose.is_at_dates(scanner) {
     place = phrases.read_place(edit scanner)
     notes = phrases.read_notes(edit scanner)
-    has_more = phrases.eat_comma(edit scanner)
+    has_more = spacing.eat_comma(edit scanner)
     if has_more { place_notes = notes }
   }
 

@@ -20,3 +20,11 @@ pub fn past(scanner: Scanner) -> Scanner {
   ahead.skip_while(blank)
   ahead
 }
+
+// Consumes a comma and the white space around it, but only if there is one.
+pub fn eat_comma(edit scanner: Scanner) -> Bool {
+  var ahead = past(scanner)
+  if not ahead.eat(",") { return false }
+  scanner = past(ahead)
+  true
+}

@@ -52,7 +52,8 @@ These abbreviations are known, in just these spellings:
 
 In a word with hyphens or slashes, the last part counts. A period can only be inside a word in
 `Ph.D` and `M.D`, or after an initial, a title or a prefix and before a hyphen or another initial
-with its period, as in `Lt.-Col.` and `J.P.`
+with its period, as in `Lt.-Col.` and `J.P.` An accent counts with its letter, even if it's stored as
+a character of its own.
 
 A period at the end of a word is read by the first of these rules that fits:
 

@@ -1,6 +1,7 @@
 // Draws prose that mostly follows the convention, and then puts slips in it. Text that's drawn
 // evenly would nearly always be refused at its first word.
 import random { Rng }
+import ./convention
 import ./date_model
 
 // Returns one of `choices`, which have bars between them.
@@ -52,6 +53,83 @@ pub fn draw_dates(edit rng: Rng) -> List<Text> {
   }
 
   pieces
+}
+
+// One or more words of each kind that the rules for periods tell apart.
+pub const sample_words: List<Text> = """
+  Holford Theo Smith Lee van med & and of J É E\u{301} v I V X J.P J.-P D.C Mrs Geo Lt.-Col St Co Jr
+  Ph.D M.D II LLC Mfg MRS co NY d'A d'E\u{301} The\u{301}o Theo's 王 北京 Jean-B Lee/Co A–B Lee-Mfg
+  ? March by c
+  """.words()
+  .map(word => "{word}")
+
+const listed_words = convention.titles
+  + convention.prefixes
+  + convention.suffixes
+  + convention.after_comma
+  + convention.joiners
+
+fn draw_word(edit rng: Rng) -> Text {
+  match rng.below(5) {
+    0 => listed_words[rng.below(listed_words.size)] + pick(edit rng, ".|.|")
+    1 | 2 => sample_words[rng.below(sample_words.size)] + pick(edit rng, ".||")
+    else => pick(edit rng, "Ann|Holford|London|Zoë|Christie's")
+  }
+}
+
+// What goes inside quotes or a note.
+fn draw_content(edit rng: Rng) -> Text {
+  scraps = `Lee|Lee|Co.|. |; |, | |  |(a)|\\|1901|é|\"|\(|\)|"|(|)`
+  List.filled_by(1 + rng.below(3), _ => pick(edit rng, scraps)).join("")
+}
+
+fn draw_phrase(edit rng: Rng) -> List<Text> {
+  if rng.below(6) == 0 { return [`"`, draw_content(edit rng), `"`] }
+
+  var pieces: List<Text> = [draw_word(edit rng)]
+  for _ in 0..rng.below(3) {
+    pieces.append([pick(edit rng, " | | |\r\n\t"), draw_word(edit rng)])
+  }
+
+  pieces
+}
+
+fn draw_notes(edit rng: Rng) -> List<Text> {
+  var pieces = List<Text>()
+  while rng.below(6) == 0 {
+    pieces.append([pick(edit rng, " (|("), draw_content(edit rng), ")"])
+  }
+
+  pieces
+}
+
+fn draw_entry(edit rng: Rng) -> List<Text> {
+  commas = ", |, |,| , "
+  var pieces = draw_phrase(edit rng)
+  if rng.below(8) == 0 {
+    pieces.append([", ", pick(edit rng, "Jr.|II|M.D.|Ph.D|Ltd")])
+  }
+
+  pieces.append(draw_notes(edit rng))
+  while rng.below(5) < 2 {
+    pieces.append([pick(edit rng, commas)] + draw_phrase(edit rng))
+  }
+
+  pieces.append(draw_notes(edit rng))
+  if rng.below(4) == 0 {
+    pieces.append([pick(edit rng, commas)] + draw_dates(edit rng))
+  }
+
+  pieces + draw_notes(edit rng)
+}
+
+pub fn draw_paragraph(edit rng: Rng) -> List<Text> {
+  var pieces = draw_entry(edit rng)
+  for _ in 0..rng.below(3) {
+    pieces.append([pick(edit rng, ". |. |.\n|; |;| ; ")] + draw_entry(edit rng))
+  }
+
+  pieces + ["."]
 }
 
 // Joins the pieces, and half of the time first drops, repeats or adds one or two.

@@ -1,4 +1,7 @@
+import random
+import ./drawing
 import ./mistakes { Problem }
+import ./prose_model
 
 fn year(number: dates.Year) -> Date { Date { when: :year(number) } }
 
@@ -119,4 +122,54 @@ test "the transfers and gaps are exactly the marks between entries" (
   expected.push((last.owner_name, :end))
   owners = read_paragraph(if is_wrapped { text.replace(" ", "\r\n  ") } else { text }).owners
   expect owners.map(owner => ("{owner.name}", owner.then)) == expected
+}
+
+// Returns true if both accept the text, and false if both refuse it at the same spot.
+fn compare_with_model(text: Str) -> Bool {
+  expected = prose_model.owners_in(text) catch refused {
+    _ = read_paragraph(text) catch mistake {
+      if refused.from <= mistake.at <= refused.to { return false }
+      panic("{text} is refused at {mistake.at}, and not from {refused.from} to {refused.to}")
+    }
+
+    panic("{text} is accepted, and should be refused at {refused.from}")
+  }
+
+  found = read_paragraph(text) catch mistake { panic("{text} is refused at {mistake.at}") }
+  expect found.owners == expected
+  true
+}
+
+test "drawn text is read and refused just as the model has it" (seed: Int) {
+  var rng = random.new(seed), accepted = 0
+  strays = " |\n|.|.|. |,|;|\"|(|)|\\|-|?|7|[|:|\r|\u{85}|\u{a0}|\u{2028}"
+  for _ in 0..100 {
+    text = drawing.with_slips(edit rng, drawing.draw_paragraph(edit rng), strays)
+    if compare_with_model(text) { accepted += 1 }
+  }
+
+  // The comparison would say little if the texts were all of one kind.
+  expect 0 < accepted < 100
+}
+
+test "a period is read as the model has it, after each kind of word and between any others" {
+  set_time_limit(120s)
+  opening = each("", "Ann Lee, ")
+  previous = each("", "Ann ", "J. ", "Mrs. ", "Mrs ", "St. ", "Ann & ", "van ", "Lt.-Col. ")
+  sequels: List<Text> = [
+    "",
+    ", Rome.",
+    "; Bob.",
+    " (a).",
+    ` "Bob".`,
+    " Bob.",
+    " 王.",
+    " van Gogh.",
+    " & Son.",
+    " of Rome.",
+    " Ltd.",
+  ]
+  for word in drawing.sample_words {
+    for sequel in sequels { _ = compare_with_model("{opening}{previous}{word}.{sequel}") }
+  }
 }

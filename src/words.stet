@@ -69,7 +69,8 @@ fn last_part(word: Str) -> Str {
 fn looks_abbreviated(part: Str) -> Bool {
   has_lower_case = part.chars.any(c => unicode.is_lower(c))
   lacks_vowels = part.is_ascii() and part.find_in(vowels) is none
-  ends_in_capital = part.chars.last() is some(c) and unicode.is_upper(c)
+  ends_in_capital =
+    part.char_list().last_where(c => not is_accent(c)) is some(c) and unicode.is_upper(c)
   is_one_letter(part)
     or listed_in_lower_case.has(part.lower_ascii())
     or (has_lower_case and (lacks_vowels or ends_in_capital))
@@ -87,7 +88,7 @@ pub fn kind_of(word: Str) -> Kind {
   }
 
   if looks_abbreviated(part) { return :suspect }
-  if part.char_count() <= 4 { :short } else { :full }
+  if part.char_list().count(c => unicode.is_letter(c)) <= 4 { :short } else { :full }
 }
 
 // Returns the offset of the first period that's wrongly inside `word`, as in Smith.Jones. The right

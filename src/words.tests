@@ -16,6 +16,11 @@ test "each kind of word" {
   expect_kind(:full, "Smith Christie's")
 }
 
+test "an accent that's a character of its own, or an apostrophe, doesn't count as a letter" {
+  expect_kind(:suspect, "d'É d'E\u{301}")
+  expect_kind(:short, "Théo The\u{301}o d'Ors")
+}
+
 test "a period inside a word has to join abbreviations" {
   expect find_stray_period(each("Smith.", "J.P.", "J.-P.", "St.-Germain", "Ph.D.")) is none
   expect find_stray_period("Smith.Jones") == 5

@@ -1,0 +1,114 @@
+// A slow, plain reading of "Periods without quotes" in CONVENTION.md. It takes its word lists from
+// there, and shares nothing with the program.
+import unicode
+import ./convention
+
+fn is_accent(c: Char) -> Bool { unicode.category(c).label.starts_with("M") }
+
+fn letters_of(text: Str) -> List<Char> { text.char_list().filter(c => unicode.is_letter(c)) }
+
+fn without_accents(text: Str) -> List<Char> { text.char_list().filter(c => not is_accent(c)) }
+
+fn is_one_letter(text: Str) -> Bool {
+  without_accents(text).size == 1 and text.chars.first() is some(c) and unicode.is_letter(c)
+}
+
+fn is_initial(text: Str) -> Bool {
+  is_one_letter(text) and letters_of(text).all(c => unicode.is_upper(c) or unicode.is_lower(c))
+}
+
+fn begins_in_lower_case(word: Str) -> Bool { word.chars.first() is some(c) and unicode.is_lower(c) }
+
+// "In a word with hyphens or slashes, the last part counts."
+fn last_part(word: Str) -> Text {
+  if convention.suffixes.has(word) { return word }
+  spaced = word.replace("-", " ").replace("/", " ").replace(".", " ")
+  spaced.split(' ').last() else ""
+}
+
+fn is_title_or_prefix(word: Str) -> Bool {
+  (convention.titles + convention.prefixes).has(last_part(word))
+}
+
+pub fn is_allowed(c: Char) -> Bool {
+  unicode.is_letter(c) or is_accent(c) or ".&'‘’-–/?".char_list().has(c)
+}
+
+// Returns true if `text` can be an unquoted word, with any period that ends it.
+pub fn is_word(text: Str) -> Bool {
+  if not text.chars.all(c => is_allowed(c)) or text.starts_with(".") { return false }
+  if text.trim_suffix(".") is "Ph.D" | "M.D" { return true }
+
+  // There's a period between each of these pieces and the next.
+  pieces = text.split('.').list()
+  for index in 1..pieces.size {
+    is_last = index == pieces.size - 1
+    if is_last and pieces[index].is_empty() { break }
+    before = last_part(pieces[index - 1])
+    if not is_initial(before) and not is_title_or_prefix(before) { return false }
+    if not pieces[index].starts_with("-") and (is_last or not is_initial(pieces[index])) {
+      return false
+    }
+  }
+
+  true
+}
+
+// What comes after a period.
+pub type Sequel = comma | semicolon | note | quote | word(Text) | nothing
+
+pub type Meaning = part_of_word | part_of_word_and_end | gap_or_end | error
+
+// `word` comes without its period, and `previous` is the word before it in the same name or part of
+// a place.
+pub fn meaning_of_period(word: Str, is_in_name: Bool, previous: Text?, next: Sequel) -> Meaning {
+  part = last_part(word)
+  is_joined = is_initial(part) and word.contains(".")
+  is_suffix = convention.suffixes.has(part)
+  is_known = is_initial(part) or is_title_or_prefix(word) or is_suffix
+
+  follows_title = previous is some(earlier) and is_title_or_prefix(earlier.trim_suffix("."))
+  follows_proper_word = previous is some(earlier)
+    and earlier != "&"
+    and not follows_title
+    and not begins_in_lower_case(earlier)
+
+  is_leading = if is_initial(part) and not is_joined {
+    is_in_name and (previous is none or part is not "I" | "V" | "X")
+  } else if is_joined or convention.titles.has(part) {
+    is_in_name and not follows_proper_word
+  } else {
+    convention.prefixes.has(part) and not follows_proper_word
+  }
+
+  all_known = convention.titles + convention.prefixes + convention.suffixes
+  has_lower_case = part.chars.any(c => unicode.is_lower(c))
+  has_vowel = part.lower_ascii().chars.any(c => c is 'a' | 'e' | 'i' | 'o' | 'u' | 'y')
+  ends_in_capital = without_accents(part).last() is some(c) and unicode.is_upper(c)
+  could_be_abbreviation = (is_in_name and previous is none)
+    or (is_in_name and follows_title and letters_of(part).size <= 4)
+    or all_known.any(known => known.equals_no_case_ascii(part))
+    or is_one_letter(part)
+    or (has_lower_case and ((part.is_ascii() and not has_vowel) or ends_in_capital))
+  is_full = not is_known and not could_be_abbreviation
+
+  is_in_rule_2 = match next {
+    :semicolon | :note => true
+    :word(other) => convention.joiners.has(other) or convention.suffixes.has(other.trim_suffix("."))
+    else => false
+  }
+
+  is_before_lower_case = next is :word(other) and begins_in_lower_case(other)
+
+  // These are the six rules, in order.
+  if next is :comma { return :part_of_word }
+  if is_known and is_in_rule_2 { return :part_of_word }
+  if is_leading and next is :word(_) { return :part_of_word }
+  if next is :nothing {
+    if is_suffix or (is_joined and not is_leading) { return :part_of_word_and_end }
+    return if is_known { :error } else { :gap_or_end }
+  }
+
+  if is_full and not is_in_rule_2 and not is_before_lower_case { return :gap_or_end }
+  :error
+}

@@ -1,4 +1,7 @@
+import random
 import ./dates { Date }
+import ./drawing
+import ./prose_model
 
 fn rewritten(paragraph: Str) -> Text { write_paragraph(reader.read_paragraph(paragraph)) }
 
@@ -76,8 +79,11 @@ fn Draft.owner(self, then: Then) -> Owner {
   }
 }
 
+// The writer asks the reader what needs quotes, so the model has to agree with both.
 fn expect_round_trip(timeline: Timeline) {
-  expect reader.read_paragraph(write_paragraph(timeline)) == timeline
+  paragraph = write_paragraph(timeline)
+  expect reader.read_paragraph(paragraph) == timeline
+  expect prose_model.owners_in(paragraph) == timeline.owners
   expect timelines.from_json(timelines.to_json([timeline])) == [timeline]
 }
 
@@ -85,6 +91,14 @@ test "any timeline reads back the same" (earlier: List<(Draft, Bool)>, last: Dra
   owners =
     earlier.map(((draft, has_gap)) => draft.owner(if has_gap { :possible_gap } else { :direct }))
   expect_round_trip(Timeline { owners: owners + [last.owner(:end)] })
+}
+
+test "whatever is read from drawn text can be written" (seed: Int) {
+  var rng = random.new(seed)
+  for _ in 0..50 {
+    text = drawing.draw_paragraph(edit rng).join("")
+    expect_round_trip(reader.read_paragraph(text) catch _ { continue })
+  }
 }
 
 test "any text can be a name, a place or a note" (phrase: Phrase) {

@@ -14,7 +14,8 @@ data Mistakes { found: List<Diagnostic> }
 fn find_paragraphs(text: Str) -> List<(Size, Size)> {
   var paragraphs = List<(Size, Size)>(), line_start = 0, is_in_paragraph = false
   for line in text.split('\n') {
-    size = line.trim_suffix("\r").size
+    has_line_feed = line_start + line.size < text.size
+    size = if has_line_feed { line.trim_suffix("\r").size } else { line.size }
     is_blank = line[..size].bytes.all(byte => byte is ' ' | '\t')
     if not is_blank {
       if not is_in_paragraph { paragraphs.push((line_start, line_start)) }

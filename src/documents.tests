@@ -1,3 +1,5 @@
+import ./prose_model
+
 fn names_in(prose: Str) -> List<List<Text>> {
   read(:prose, "f", prose).map(timeline => timeline.owners.map(owner => "{owner.name}"))
 }
@@ -32,4 +34,49 @@ test "a mistake in JSON is pointed to" {
     `f:2:12: "[0].owners[0].name": must be one line that isn't empty, with only single spaces between its words`,
   ]
   expect complaints(:json, "[\n é")[0].starts_with("f:2:2: ")
+}
+
+test "a carriage return without a line feed is refused, even at the end of the file" {
+  expect complaints(:prose, "Ann.\r") == ["f:1:5: a control character isn't allowed"]
+  expect complaints(:prose, "Ann.\n\n\r") == ["f:3:1: a control character isn't allowed"]
+}
+
+// `mistake` is the column of the mistake in a line that has one.
+table Line | text: Str               | mistake: Int? {
+  empty    | ""                      | none
+  spaces   | " \t"                   | none
+  plain    | "Ann Lee."              | none
+  indented | "\t Zoë Ray, 1901?. "   | none
+  unclear  | "Zoë Ray; Henry V. Cy." | 17
+}
+
+test "no record is lost or joined to another, and no mistake is misplaced" (
+  lines: List<Line>,
+  has_crlf: Bool,
+  has_mark: Bool,
+) {
+  var paragraphs = List<Text>(), spots = List<Text>(), is_open = false, is_faulty = false
+  for index, line in lines {
+    if line is :empty | :spaces {
+      is_open = false
+      is_faulty = false
+      continue
+    }
+
+    if not is_open { paragraphs.push("") }
+    is_open = true
+    paragraphs[paragraphs.size - 1].add(" {line.text}")
+    if line.mistake is some(column) and not is_faulty {
+      spots.push("f:{index + 1}:{column}:")
+      is_faulty = true
+    }
+  }
+
+  file = (if has_mark { "\u{feff}" } else { "" })
+    + lines.map(line => line.text).join(if has_crlf { "\r\n" } else { "\n" })
+  expect complaints(:prose, file).map(message => "{message.cut(' ').0}") == spots
+  if spots.is_empty() {
+    expect read(:prose, "f", file)
+      == paragraphs.map(paragraph => Timeline { owners: prose_model.owners_in(paragraph) })
+  }
 }

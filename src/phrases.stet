@@ -5,7 +5,7 @@ import ./enclosures { Enclosure }
 import ./mistakes { Mistake, Problem }
 import ./periods { Next, Position }
 import ./spacing
-import ./timelines { Phrase }
+import ./wording { Phrase }
 import ./words
 
 // Reports what's next as `expected`, unless there's something more useful to say about it.
@@ -36,7 +36,7 @@ fn read_enclosed(edit scanner: Scanner, enclosure: Enclosure) -> Phrase {
   _ = scanner.eat(scanner.text[start..end])
 
   text = content.utf8() else panic("removing backslashes leaves valid UTF-8")
-  phrase = text.words().list().join(" ")
+  phrase = wording.tidy(text)
   if phrase.is_empty() { fail Mistake { at: start, problem: enclosure.empty } }
   phrase
 }

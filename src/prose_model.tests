@@ -5,8 +5,9 @@ import unicode
 import ./convention
 import ./date_model
 import ./dates { Date }
-import ./timelines { Owner, Phrase, Then }
+import ./timelines { Owner, Then }
 import ./word_model { Sequel }
+import ./wording { Phrase }
 
 // The mistake has to be pointed to between these two offsets, or at one of them.
 pub data Refused { from: Size, to: Size }

@@ -6,15 +6,14 @@ import ./dates { Date }
 import ./mistakes { Mistake }
 import ./phrases
 import ./spacing
-import ./timelines { Owner, Phrase, Then, Timeline }
+import ./timelines { Owner, Then, Timeline }
+import ./wording { Phrase }
 
 // A carriage return without a line feed is refused, since blank lines made of those would be taken
 // for spaces, and two records would be joined.
 fn refuse_control_characters(paragraph: Str) {
   for (at, c) in unicode.char_indices(paragraph) {
-    if timelines.is_control(c)
-        and c is not '\t' | '\n'
-        and not paragraph[at..].starts_with("\r\n") {
+    if wording.is_control(c) and c is not '\t' | '\n' and not paragraph[at..].starts_with("\r\n") {
       fail Mistake { at, problem: :control_character }
     }
   }

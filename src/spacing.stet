@@ -9,7 +9,8 @@ pub spec fn is_blank_next(rest: [u8]) -> Bool {
 
 // What's left of `rest` after the white space that it begins with.
 pub spec fn after_blanks(rest: [u8]) -> [u8] {
-  claim result.size <= rest.size and not is_blank_next(result)
+  claim result.size <= rest.size and result == rest[rest.size - result.size..]
+  claim not is_blank_next(result)
 
   if is_blank_next(rest) { after_blanks(rest[1..]) } else { rest }
 }

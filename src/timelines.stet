@@ -1,24 +1,7 @@
 // Ownership timelines. These types hold only what prose can say, so every timeline can be written.
 import json { Json }
 import ./dates { Date }
-
-// Control characters, and the separators of lines and paragraphs.
-pub fn is_control(c: Char) -> Bool {
-  c is '\u{0}'..='\u{1f}' | '\u{7f}'..='\u{9f}' | '\u{2028}' | '\u{2029}'
-}
-
-// Prose may be wrapped anywhere, so it can't keep any white space but single spaces.
-fn is_phrase(text: Str) -> Bool {
-  not text.is_empty()
-    and not text.starts_with(" ")
-    and not text.ends_with(" ")
-    and not text.contains("  ")
-    and not text.chars.any(c => is_control(c))
-}
-
-pub type Phrase = Text
-  where is_phrase(it),
-    "must be one line that isn't empty, with only single spaces between its words"
+import ./wording { Phrase }
 
 // What came after an owner: a semicolon, a period, or the end of the record.
 pub type Then = direct | possible_gap | end

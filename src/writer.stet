@@ -2,7 +2,8 @@
 import ./date_prose
 import ./enclosures { Enclosure }
 import ./reader
-import ./timelines { Owner, Phrase, Then, Timeline }
+import ./timelines { Owner, Then, Timeline }
+import ./wording { Phrase }
 
 fn enclosed(enclosure: Enclosure, phrase: Str) -> Text {
   enclosure.write(phrase).into_text() else panic("adding backslashes leaves valid UTF-8")

@@ -8,11 +8,20 @@ pub fn reads_back(enclosure: Enclosure, earlier: [u8], content: [u8], later: [u8
 
   written = enclosure.write(content)
   source = concat([earlier, written, later])
-  spec nests = is_balanced(enclosure, content, 0)
-  proof reading_undoes_escaping(enclosure, content, nests, later, 0, [])
-
   (found, end) = enclosure.read(source, earlier.size)
   found == content and end == earlier.size + written.size
+}
+
+pub spec fn enclosed_bytes(enclosure: Enclosure, content: [u8]) -> [u8] {
+  opaque
+
+  claim result.size >= 2
+    and result[0] == enclosure.open
+    and result[result.size - 1] == enclosure.close
+
+  [enclosure.open]
+    + escaped(enclosure, content, is_balanced(enclosure, content, 0))
+    + [enclosure.close]
 }
 
 spec data Found { content: List<u8>, bytes_left: Int }
@@ -81,4 +90,38 @@ proof fn reading_undoes_escaping(
     next_depth = if nests { depth + depth_change(enclosure, byte) } else { 0 }
     reading_undoes_escaping(enclosure, content[1..], nests, later, next_depth, done + [byte])
   }
+}
+
+proof fn is_found(enclosure: Enclosure, source: [u8], content: [u8]) {
+  spec size = enclosed_bytes(enclosure, content).size
+  claim if source.starts_with(enclosed_bytes(enclosure, content)) {
+    reading(enclosure, source[1..], 0, false, [])
+      == Found { content, bytes_left: source.size - size }
+  }
+
+  if source.starts_with(enclosed_bytes(enclosure, content)) {
+    nests = is_balanced(enclosure, content, 0)
+    prove source[1..] == escaped(enclosure, content, nests) + [enclosure.close] + source[size..]
+    reading_undoes_escaping(enclosure, content, nests, source[size..], 0, [])
+  }
+}
+
+pub proof fn enclosing_keeps_a_line(enclosure: Enclosure, content: [u8]) {
+  require is_line(content)
+  claim is_line(enclosed_bytes(enclosure, content))
+
+  escaping_keeps_a_line(enclosure, content, is_balanced(enclosure, content, 0))
+}
+
+proof fn escaping_keeps_a_line(enclosure: Enclosure, content: [u8], nests: Bool) {
+  require is_line(content)
+
+  spec written = escaped(enclosure, content, nests)
+  claim is_line(written)
+  claim if written.size > 0 and written[0] >= 128 { content.size > 0 and written[0] == content[0] }
+  claim if written.size > 1 and written[0] >= 128 and written[1] >= 128 {
+    content.size > 1 and written[1] == content[1]
+  }
+
+  if content.size > 0 { escaping_keeps_a_line(enclosure, content[1..], nests) }
 }

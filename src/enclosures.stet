@@ -1,6 +1,7 @@
 // Quotation marks and parentheses, which protect whatever is inside them. This module alone decides
 // where such text ends.
 import ./mistakes { Mistake, Problem }
+import ./wording { is_line, is_prose }
 
 part enclosure_proofs
 
@@ -25,6 +26,14 @@ pub fn Enclosure.read(self, source: [u8], start: Size) -> (List<u8>, Size) {
     expected is some(found)
       and result.0 == found.content
       and result.1 == source.size - found.bytes_left
+  }
+
+  claim every original: List<u8> {
+    if source[start..].starts_with(enclosed_bytes(self, original)) {
+      succeeds and result.0 == original and result.1 == start + enclosed_bytes(self, original).size
+    }
+  } by {
+    is_found(self, source[start..], original)
   }
 
   var content = List<u8>(), depth = 0, is_escaped = false
@@ -71,7 +80,7 @@ fn Enclosure.nests(self, content: [u8]) -> Bool {
 
 // Returns `content` between the marks, with the escapes that it needs.
 pub fn Enclosure.write(self, content: [u8]) -> List<u8> {
-  claim result == [@open] + escaped(self, content, is_balanced(self, content, 0)) + [@close]
+  claim result == enclosed_bytes(self, content)
 
   nests = @nests(content)
   var written: List<u8> = [@open]

@@ -1,12 +1,14 @@
 // Reads names, places and notes. Each reader stops right after its own text.
 import scan { Scanner }
 import ./date_prose
-import ./enclosures { Enclosure }
+import ./enclosures { Enclosure, enclosed_bytes }
 import ./mistakes { Mistake, Problem }
 import ./periods { Next, Position }
-import ./spacing
+import ./spacing { after_blanks }
 import ./wording { Phrase }
 import ./words
+
+part phrase_proofs
 
 // Reports what's next as `expected`, unless there's something more useful to say about it.
 pub fn unexpected(scanner: Scanner, expected: Problem) -> Mistake {
@@ -31,9 +33,20 @@ fn is_at_word(scanner: Scanner) -> Bool {
 }
 
 fn read_enclosed(edit scanner: Scanner, enclosure: Enclosure) -> Phrase {
+  claim every original: Phrase {
+    if (old scanner.rest).starts_with(enclosed_bytes(enclosure, original)) {
+      succeeds
+        and result == original
+        and old scanner.rest == enclosed_bytes(enclosure, original) + scanner.rest
+    }
+  }
+
   start = scanner.offset()
-  (content, end) = enclosure.read(scanner.text, start)
-  _ = scanner.eat(scanner.text[start..end])
+  (content, size) = enclosure.read(scanner.rest, 0) catch mistake {
+    fail Mistake { ..mistake, at: start + mistake.at }
+  }
+
+  _ = scanner.eat(scanner.rest[..size])
 
   text = content.utf8() else panic("removing backslashes leaves valid UTF-8")
   phrase = wording.tidy(text)
@@ -109,12 +122,28 @@ fn read_bare(edit scanner: Scanner, is_in_name: Bool) -> Phrase {
 }
 
 pub fn read_name(edit scanner: Scanner) -> Phrase {
+  claim every original: Phrase {
+    if (old scanner.rest).starts_with(enclosed_bytes(:quotes, original)) {
+      succeeds
+        and result == original
+        and old scanner.rest == enclosed_bytes(:quotes, original) + scanner.rest
+    }
+  }
+
   if scanner.rest.starts_with(`"`) { return read_enclosed(edit scanner, :quotes) }
   if not is_at_word(scanner) { fail unexpected(scanner, :expected_name) }
   read_bare(edit scanner, is_in_name: true)
 }
 
 fn read_place_part(edit scanner: Scanner) -> Phrase {
+  claim every original: Phrase {
+    if (old scanner.rest).starts_with(enclosed_bytes(:quotes, original)) {
+      succeeds
+        and result == original
+        and old scanner.rest == enclosed_bytes(:quotes, original) + scanner.rest
+    }
+  }
+
   if scanner.rest.starts_with(`"`) { return read_enclosed(edit scanner, :quotes) }
   if not is_at_word(scanner) { fail unexpected(scanner, :expected_place) }
   if words.extends_name_after_comma(peek_word(scanner)) {
@@ -126,8 +155,22 @@ fn read_place_part(edit scanner: Scanner) -> Phrase {
 
 // A place goes on past its commas, as in "Paris, France", until the dates begin.
 pub fn read_place(edit scanner: Scanner) -> Phrase {
+  claim every original: Phrase {
+    if is_place_next(old scanner.rest, original) {
+      succeeds
+        and result == original
+        and old scanner.rest == enclosed_bytes(:quotes, original) + scanner.rest
+    }
+  }
+
   var place: Text = read_place_part(edit scanner)
   loop {
+    invariant every original: Phrase {
+      if is_place_next(old scanner.rest, original) {
+        place == original and old scanner.rest == enclosed_bytes(:quotes, original) + scanner.rest
+      }
+    }
+
     var ahead = scanner
     if not spacing.eat_comma(edit ahead) or date_prose.is_at_dates(ahead) { return place }
     scanner = ahead
@@ -136,8 +179,24 @@ pub fn read_place(edit scanner: Scanner) -> Phrase {
 }
 
 pub fn read_notes(edit scanner: Scanner) -> List<Phrase> {
+  claim every originals: List<Phrase> {
+    if are_notes_next(old scanner.rest, originals) {
+      succeeds and result == originals and old scanner.rest == notes_bytes(originals) + scanner.rest
+    }
+  }
+
   var notes = List<Phrase>()
   while spacing.past(scanner).rest.starts_with("(") {
+    invariant every originals: List<Phrase> {
+      if are_notes_next(old scanner.rest, originals) {
+        notes.size <= originals.size
+          and notes == originals[..notes.size]
+          and scanner.rest
+            == notes_bytes(originals[notes.size..])
+              + (old scanner.rest).bytes[notes_bytes(originals).size..]
+      }
+    }
+
     _ = spacing.skip(edit scanner)
     notes.push(read_enclosed(edit scanner, :parentheses))
   }

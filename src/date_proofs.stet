@@ -243,3 +243,34 @@ proof fn month_is_a_word(rest: [u8], month: Int) {
   require 1 <= month <= 12, rest.starts_with(month_bytes(month) + " ")
   claim is_word_of_size(rest, month_bytes(month).size) by { cases month }
 }
+
+proof fn date_is_a_piece(date: Date) {
+  claim is_piece(date_bytes(date)) and not date_bytes(date).ends_with(".")
+
+  prove every byte in span_bytes(date.when) { ' ' <= byte <= '~' } by { cases date.when }
+
+  wording.ascii_is_a_piece(date_bytes(date))
+}
+
+pub proof fn dates_are_a_piece(acquired: Date?, released: Date?) {
+  claim is_piece(dates_bytes(acquired, released))
+    and not dates_bytes(acquired, released).ends_with(".")
+
+  if acquired is some(first) {
+    date_is_a_piece(first)
+    date_begins(first)
+  }
+
+  if released is some(last) {
+    date_is_a_piece(last)
+    date_begins(last)
+    opening = if acquired is some(first) {
+      date_bytes(first) + link_bytes(first, last)
+    } else {
+      "until "
+    }
+
+    if acquired is some(first) { pieces_join(date_bytes(first), link_bytes(first, last)) }
+    pieces_join(opening, date_bytes(last))
+  }
+}

@@ -5,6 +5,7 @@ import unicode
 import ./dates { Bound, Century, Date, Day, Decade, Span, Year }
 import ./mistakes { Mistake, Problem }
 import ./spacing { after_blanks, is_blank_next }
+import ./wording { is_piece, pieces_join }
 
 part date_proofs
 

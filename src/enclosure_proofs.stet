@@ -108,7 +108,7 @@ proof fn is_found(enclosure: Enclosure, source: [u8], content: [u8]) {
 
 pub proof fn enclosing_keeps_a_line(enclosure: Enclosure, content: [u8]) {
   require is_line(content)
-  claim is_line(enclosed_bytes(enclosure, content))
+  claim wording.is_piece(enclosed_bytes(enclosure, content))
 
   escaping_keeps_a_line(enclosure, content, is_balanced(enclosure, content, 0))
 }

@@ -22,3 +22,15 @@ pub spec fn is_place_next(rest: [u8], place: [u8]) -> Bool {
   quoted = enclosed_bytes(:quotes, place)
   rest.starts_with(quoted) and ends_place(rest[quoted.size..])
 }
+
+pub proof fn notes_are_a_piece(notes: [Phrase]) {
+  claim wording.is_piece(notes_bytes(notes))
+    and (notes.is_empty() or notes_bytes(notes).ends_with(")"))
+
+  if notes.first() is some(note) {
+    notes_are_a_piece(notes[1..])
+    enclosures.enclosing_keeps_a_line(:parentheses, note)
+    wording.pieces_join(" ", enclosed_bytes(:parentheses, note))
+    wording.pieces_join(" " + enclosed_bytes(:parentheses, note), notes_bytes(notes[1..]))
+  }
+}

@@ -3,15 +3,21 @@ import scan { Scanner }
 import unicode
 import ./date_prose
 import ./dates { Date }
+import ./enclosures { enclosed_bytes }
 import ./mistakes { Mistake }
-import ./phrases
+import ./phrases { are_notes_next, notes_bytes }
 import ./spacing
 import ./timelines { Owner, Then, Timeline }
-import ./wording { Phrase }
+import ./wording { Phrase, is_line, is_piece }
+
+part reader_proofs
 
 // A carriage return without a line feed is refused, since blank lines made of those would be taken
 // for spaces, and two records would be joined.
 fn refuse_control_characters(paragraph: Str) {
+  claim if is_line(paragraph) { succeeds }
+  claim if succeeds { wording.is_prose(paragraph) }
+
   for (at, c) in unicode.char_indices(paragraph) {
     if wording.is_control(c) and c is not '\t' | '\n' and not paragraph[at..].starts_with("\r\n") {
       fail Mistake { at, problem: :control_character }
@@ -28,6 +34,11 @@ fn read_mark(edit scanner: Scanner) -> Then {
 
   claim if succeeds and result == :end { scanner.is_at_end() }
   claim if mark == ';' { succeeds }
+  claim every then: Then {
+    if is_mark_next(old scanner.rest, then) {
+      succeeds and result == then and old scanner.rest == mark_bytes(then) + scanner.rest
+    }
+  }
 
   entry_end = scanner.offset()
   is_spaced = spacing.skip(edit scanner)
@@ -48,6 +59,19 @@ fn read_mark(edit scanner: Scanner) -> Then {
 }
 
 fn read_owner(edit scanner: Scanner) -> Owner {
+  claim every owner: Owner {
+    if is_entry_next(old scanner.rest, owner) {
+      succeeds and result == owner and old scanner.rest == entry_bytes(owner) + scanner.rest
+    }
+  }
+
+  spec rest = scanner.rest.bytes
+  prove every owner: Owner {
+    if is_entry_next(rest, owner) { has_stages(rest, owner) }
+  } by {
+    entry_has_stages(rest, owner)
+  }
+
   name = phrases.read_name(edit scanner)
   var name_notes = List<Phrase>(), place_notes = List<Phrase>()
   var place: Phrase? = none, acquired: Date? = none, released: Date? = none
@@ -56,12 +80,33 @@ fn read_owner(edit scanner: Scanner) -> Owner {
   var notes = phrases.read_notes(edit scanner)
   var has_more = spacing.eat_comma(edit scanner)
   if has_more { name_notes = notes }
+  prove every owner: Owner {
+    if is_entry_next(rest, owner) {
+      name == owner.name
+        and name_notes == owner.name_notes
+        and has_more == (owner.place is not none or has_dates(owner))
+        and (has_more or notes == owner.notes)
+        and scanner.rest
+          == if has_more { stages_of(rest, owner).place[2..] } else { stages_of(rest, owner).mark }
+    }
+  }
 
   if has_more and not date_prose.is_at_dates(scanner) {
     place = phrases.read_place(edit scanner)
     notes = phrases.read_notes(edit scanner)
     has_more = spacing.eat_comma(edit scanner)
     if has_more { place_notes = notes }
+  }
+
+  prove every owner: Owner {
+    if is_entry_next(rest, owner) {
+      place == owner.place
+        and place_notes == owner.place_notes
+        and has_more == has_dates(owner)
+        and (has_more or notes == owner.notes)
+        and scanner.rest
+          == if has_more { stages_of(rest, owner).dates[2..] } else { stages_of(rest, owner).mark }
+    }
   }
 
   if has_more {
@@ -71,14 +116,44 @@ fn read_owner(edit scanner: Scanner) -> Owner {
     notes = phrases.read_notes(edit scanner)
   }
 
+  prove every owner: Owner {
+    if is_entry_next(rest, owner) {
+      acquired == owner.acquired
+        and released == owner.released
+        and notes == owner.notes
+        and scanner.rest == stages_of(rest, owner).mark
+    }
+  }
+
   then = read_mark(edit scanner)
   Owner { name, name_notes, place, place_notes, acquired, released, notes, then }
 }
 
 pub fn read_paragraph(paragraph: Str) -> Timeline {
+  claim every timeline: Timeline {
+    if paragraph == paragraph_bytes(timeline.owners) { succeeds and result == timeline }
+  }
+
+  prove every timeline: Timeline {
+    if paragraph == paragraph_bytes(timeline.owners) { is_line(paragraph) }
+  } by {
+    paragraph_is_a_piece(timeline.owners)
+  }
+
   refuse_control_characters(paragraph)
 
   var scanner = spacing.past(scan.new(paragraph)), owners = List<Owner>()
-  while owners.last()?.then != :end { owners.push(read_owner(edit scanner)) }
+  while owners.last()?.then != :end {
+    invariant every timeline: Timeline {
+      if paragraph == paragraph_bytes(timeline.owners) {
+        owners.size <= timeline.owners.size
+          and owners == timeline.owners[..owners.size]
+          and scanner.rest == paragraph_bytes(timeline.owners[owners.size..])
+      }
+    }
+
+    owners.push(read_owner(edit scanner))
+  }
+
   Timeline { owners }
 }

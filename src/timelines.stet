@@ -26,6 +26,10 @@ pub data Owner {
     not dates.runs_backward(acquired, released), "has a released date before its acquired date"
 
 fn ends_once(owners: [Owner]) -> Bool {
+  claim result
+    == (owners.size > 0
+      and every at, owner in owners { (owner.then == :end) == (at == owners.size - 1) })
+
   owners.last()?.then == :end and owners.count(owner => owner.then == :end) == 1
 }
 

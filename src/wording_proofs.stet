@@ -59,3 +59,19 @@ pub proof fn words_join(first: [u8], second: [u8]) {
     is_tidy_line(first + " " + second) and is_tidy_line(first + ", " + second)
   }
 }
+
+// A line that doesn't begin in the middle of a character.
+pub spec fn is_piece(text: [u8]) -> Bool {
+  opaque
+  is_line(text) and not is_continuation_byte(text, 0)
+}
+
+pub proof fn pieces_join(first: [u8], second: [u8]) {
+  about is_piece(first + second)
+  claim if is_piece(first) and is_piece(second) { is_piece(first + second) }
+}
+
+pub proof fn ascii_is_a_piece(text: [u8]) {
+  require every byte in text { ' ' <= byte <= '~' }
+  claim is_piece(text)
+}

@@ -4,7 +4,7 @@ import time
 import unicode
 import ./dates { Bound, Century, Date, Day, Decade, Span, Year }
 import ./mistakes { Mistake, Problem }
-import ./spacing { after_blanks, is_blank_next }
+import ./spacing { after_blanks, has_moved_on, is_blank_next }
 import ./wording { is_piece, pieces_join }
 
 part date_proofs
@@ -15,6 +15,7 @@ const lower_case = ascii_set_where(c => c is 'a'..='z')
 fn is_at_digit(scanner: Scanner) -> Bool { scanner.peek_byte() is some('0'..='9') }
 
 fn eat_bound(edit scanner: Scanner) -> Bound? {
+  claim if succeeds { has_moved_on(old scanner.rest, scanner.rest) }
   spec rest = old scanner.rest.bytes
   claim if result is none {
     scanner.rest == rest
@@ -36,6 +37,7 @@ fn eat_bound(edit scanner: Scanner) -> Bound? {
 }
 
 fn eat_circa(edit scanner: Scanner) -> Bool {
+  claim if succeeds { has_moved_on(old scanner.rest, scanner.rest) }
   spec rest = old scanner.rest.bytes
   claim if not rest.starts_with("c") { not result and scanner.rest == rest }
   claim if rest.starts_with("c. ") { result and scanner.rest == after_blanks(rest[3..]) }
@@ -49,6 +51,7 @@ fn eat_circa(edit scanner: Scanner) -> Bool {
 }
 
 fn eat_month(edit scanner: Scanner) -> time.Month? {
+  claim if succeeds { has_moved_on(old scanner.rest, scanner.rest) }
   claim if result is some(month) {
     (old scanner.rest).starts_with(month_bytes(month))
   } else {
@@ -71,6 +74,7 @@ fn eat_month(edit scanner: Scanner) -> time.Month? {
 
 // Returns none if there are no digits, if they begin with 0, or if they don't fit in an Int.
 fn eat_number(edit scanner: Scanner) -> Int? {
+  claim if succeeds { has_moved_on(old scanner.rest, scanner.rest) }
   claim every number: Int {
     if is_number_next(old scanner.rest, number) {
       result == number and old scanner.rest == signed_decimal(number) + scanner.rest
@@ -96,6 +100,7 @@ fn eat_suffix(edit scanner: Scanner) -> Str {
 }
 
 fn read_year(edit scanner: Scanner) -> Year {
+  claim if succeeds { has_moved_on(old scanner.rest, scanner.rest) }
   claim every year: Year {
     if is_number_next(old scanner.rest, year) {
       succeeds and result == year and old scanner.rest == signed_decimal(year) + scanner.rest
@@ -118,6 +123,7 @@ fn ordinal_suffix(number: Int) -> Str {
 
 // Reads the year that ends a full date, whose day was at `day_at`.
 fn finish_day(edit scanner: Scanner, month: time.Month, day: Int?, day_at: Size) -> Span {
+  claim if succeeds { has_moved_on(old scanner.rest, scanner.rest) }
   claim every date: Day {
     if is_number_next(old scanner.rest, date.year) and month == date.month and day == date.day {
       succeeds
@@ -133,6 +139,7 @@ fn finish_day(edit scanner: Scanner, month: time.Month, day: Int?, day_at: Size)
 
 // Reads the rest of "March 1901" or "March 5, 1901".
 fn read_after_month(edit scanner: Scanner, month: time.Month) -> Span {
+  claim if succeeds { has_moved_on(old scanner.rest, scanner.rest) }
   claim every year: Year {
     if is_number_next(old scanner.rest, year) {
       succeeds
@@ -153,6 +160,7 @@ fn read_after_month(edit scanner: Scanner, month: time.Month) -> Span {
 }
 
 fn read_span(edit scanner: Scanner) -> Span {
+  claim if succeeds { has_moved_on(old scanner.rest, scanner.rest) }
   claim every span: Span {
     if is_span_next(old scanner.rest, span) {
       succeeds and result == span and old scanner.rest == span_bytes(span) + scanner.rest
@@ -195,6 +203,7 @@ fn read_span(edit scanner: Scanner) -> Span {
 }
 
 fn read_date(edit scanner: Scanner) -> Date {
+  claim if succeeds { has_moved_on(old scanner.rest, scanner.rest) }
   claim every date: Date {
     if is_date_next(old scanner.rest, date) {
       succeeds and result == date and old scanner.rest == date_bytes(date) + scanner.rest
@@ -258,6 +267,7 @@ pub fn is_at_dates(scanner: Scanner) -> Bool {
 
 // Consumes the dash or the "until" that comes between two dates.
 fn eat_link(edit scanner: Scanner) -> Bool {
+  claim if succeeds { has_moved_on(old scanner.rest, scanner.rest) }
   spec rest = old scanner.rest.bytes
   claim if rest.starts_with("–") { result and scanner.rest == after_blanks(rest[3..]) }
   claim if rest.starts_with(" until ") { result and scanner.rest == after_blanks(rest[7..]) }
@@ -276,6 +286,12 @@ fn eat_link(edit scanner: Scanner) -> Bool {
 
 // Returns when the owner acquired the work, and when they released it.
 pub fn read_dates(edit scanner: Scanner) -> (Date?, Date?) {
+  claim never panics
+  claim if succeeds { has_moved_on(old scanner.rest, scanner.rest) }
+  claim if succeeds {
+    result != (none, none) and not dates.runs_backward(result.0, result.1)
+  }
+
   claim every acquired: Date? {
     every released: Date? {
       if are_dates_next(old scanner.rest, acquired, released) {

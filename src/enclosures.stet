@@ -28,6 +28,13 @@ pub fn Enclosure.read(self, source: [u8], start: Size) -> (List<u8>, Size) {
       and result.1 == source.size - found.bytes_left
   }
 
+  // Dropping the backslashes leaves text that's as good as the source.
+  claim if succeeds and is_utf8(source) and source[start] < 128 { is_utf8(result.0) }
+  claim if succeeds and is_utf8(source) and is_prose(source) { is_prose(result.0) }
+  claim if succeeds {
+    start < result.1 <= source.size and source[result.1 - 1] == @close
+  }
+
   claim every original: List<u8> {
     if source[start..].starts_with(enclosed_bytes(self, original)) {
       succeeds and result.0 == original and result.1 == start + enclosed_bytes(self, original).size
@@ -39,6 +46,8 @@ pub fn Enclosure.read(self, source: [u8], start: Size) -> (List<u8>, Size) {
   var content = List<u8>(), depth = 0, is_escaped = false
   for at in start + 1..source.size {
     invariant reading(self, source[at..], depth, is_escaped, content) == expected
+    invariant if is_utf8(source) and source[start] < 128 { is_utf8(content + source[at..]) }
+    invariant if is_utf8(source) and is_prose(source) { is_prose(content + source[at..]) }
 
     byte = source[at]
     if is_escaped {

@@ -4,8 +4,8 @@ import ./date_prose
 import ./enclosures { Enclosure, enclosed_bytes }
 import ./mistakes { Mistake, Problem }
 import ./periods { Next, Position }
-import ./spacing { after_blanks }
-import ./wording { Phrase }
+import ./spacing { has_moved_on }
+import ./wording { Phrase, is_prose, is_tidy_line }
 import ./words
 
 part phrase_proofs
@@ -23,6 +23,11 @@ pub fn unexpected(scanner: Scanner, expected: Problem) -> Mistake {
 }
 
 fn peek_word(scanner: Scanner) -> Str {
+  claim scanner.rest.starts_with(result)
+  claim every byte in result.bytes { byte is not ' ' | '\t' | '\r' | '\n' | ';' | ',' | '(' | '"' }
+  claim if is_at_word(scanner) { result.size > 0 and result[0] != '.' }
+  claim if result.size > 0 and result[0] != '.' { is_at_word(scanner) }
+
   var ahead = scanner
   size = ahead.eat_chars_while(c => words.is_word_char(c)).size
   scanner.rest[..size]
@@ -33,6 +38,13 @@ fn is_at_word(scanner: Scanner) -> Bool {
 }
 
 fn read_enclosed(edit scanner: Scanner, enclosure: Enclosure) -> Phrase {
+  require scanner.peek_byte() == enclosure.open
+  proved require is_prose(scanner.rest)
+  claim never panics
+  claim if succeeds {
+    has_moved_on(old scanner.rest, scanner.rest) and scanner.rest.size < old scanner.rest.size
+  }
+
   claim every original: Phrase {
     if (old scanner.rest).starts_with(enclosed_bytes(enclosure, original)) {
       succeeds
@@ -78,6 +90,14 @@ fn position_after(previous: Str?) -> Position {
 // Reads an unquoted word, with its period if that's part of it. A period that ends the entry is
 // left unread.
 fn read_word(edit scanner: Scanner, is_in_name: Bool, previous: Str?) -> Text {
+  proved require is_prose(scanner.rest) and is_at_word(scanner)
+  claim never panics
+  claim if succeeds {
+    is_tidy_line(result)
+      and has_moved_on(old scanner.rest, scanner.rest)
+      and scanner.rest.size < old scanner.rest.size
+  }
+
   start = scanner.offset()
   word: Text = peek_word(scanner)
   if words.find_stray_period(word) is some(at) {
@@ -101,9 +121,16 @@ fn read_word(edit scanner: Scanner, is_in_name: Bool, previous: Str?) -> Text {
 
 // Reads a name, or one part of a place, that isn't in quotes.
 fn read_bare(edit scanner: Scanner, is_in_name: Bool) -> Phrase {
+  proved require is_prose(scanner.rest) and is_at_word(scanner)
+  claim never panics
+  claim if succeeds { has_moved_on(old scanner.rest, scanner.rest) }
+
   var word = read_word(edit scanner, is_in_name, none)
   var text = word
   loop {
+    decreases scanner.rest.size
+    invariant has_moved_on(old scanner.rest, scanner.rest) and is_tidy_line(text)
+
     var ahead = spacing.past(scanner)
     if is_at_word(ahead) {
       text.add(" ")
@@ -122,6 +149,9 @@ fn read_bare(edit scanner: Scanner, is_in_name: Bool) -> Phrase {
 }
 
 pub fn read_name(edit scanner: Scanner) -> Phrase {
+  proved require is_prose(scanner.rest)
+  claim never panics
+  claim if succeeds { has_moved_on(old scanner.rest, scanner.rest) }
   claim every original: Phrase {
     if (old scanner.rest).starts_with(enclosed_bytes(:quotes, original)) {
       succeeds
@@ -136,6 +166,9 @@ pub fn read_name(edit scanner: Scanner) -> Phrase {
 }
 
 fn read_place_part(edit scanner: Scanner) -> Phrase {
+  proved require is_prose(scanner.rest)
+  claim never panics
+  claim if succeeds { has_moved_on(old scanner.rest, scanner.rest) }
   claim every original: Phrase {
     if (old scanner.rest).starts_with(enclosed_bytes(:quotes, original)) {
       succeeds
@@ -155,6 +188,9 @@ fn read_place_part(edit scanner: Scanner) -> Phrase {
 
 // A place goes on past its commas, as in "Paris, France", until the dates begin.
 pub fn read_place(edit scanner: Scanner) -> Phrase {
+  proved require is_prose(scanner.rest)
+  claim never panics
+  claim if succeeds { has_moved_on(old scanner.rest, scanner.rest) }
   claim every original: Phrase {
     if is_place_next(old scanner.rest, original) {
       succeeds
@@ -165,6 +201,8 @@ pub fn read_place(edit scanner: Scanner) -> Phrase {
 
   var place: Text = read_place_part(edit scanner)
   loop {
+    decreases scanner.rest.size
+    invariant has_moved_on(old scanner.rest, scanner.rest)
     invariant every original: Phrase {
       if is_place_next(old scanner.rest, original) {
         place == original and old scanner.rest == enclosed_bytes(:quotes, original) + scanner.rest
@@ -179,6 +217,9 @@ pub fn read_place(edit scanner: Scanner) -> Phrase {
 }
 
 pub fn read_notes(edit scanner: Scanner) -> List<Phrase> {
+  proved require is_prose(scanner.rest)
+  claim never panics
+  claim if succeeds { has_moved_on(old scanner.rest, scanner.rest) }
   claim every originals: List<Phrase> {
     if are_notes_next(old scanner.rest, originals) {
       succeeds and result == originals and old scanner.rest == notes_bytes(originals) + scanner.rest
@@ -187,6 +228,8 @@ pub fn read_notes(edit scanner: Scanner) -> List<Phrase> {
 
   var notes = List<Phrase>()
   while spacing.past(scanner).rest.starts_with("(") {
+    decreases scanner.rest.size
+    invariant has_moved_on(old scanner.rest, scanner.rest)
     invariant every originals: List<Phrase> {
       if are_notes_next(old scanner.rest, originals) {
         notes.size <= originals.size

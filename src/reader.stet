@@ -6,9 +6,9 @@ import ./dates { Date }
 import ./enclosures { enclosed_bytes }
 import ./mistakes { Mistake }
 import ./phrases { are_notes_next, notes_bytes }
-import ./spacing
+import ./spacing { has_moved_on }
 import ./timelines { Owner, Then, Timeline }
-import ./wording { Phrase, is_line, is_piece }
+import ./wording { Phrase, is_line, is_piece, is_prose }
 
 part reader_proofs
 
@@ -16,7 +16,7 @@ part reader_proofs
 // for spaces, and two records would be joined.
 fn refuse_control_characters(paragraph: Str) {
   claim if is_line(paragraph) { succeeds }
-  claim if succeeds { wording.is_prose(paragraph) }
+  claim if succeeds { is_prose(paragraph) }
 
   for (at, c) in unicode.char_indices(paragraph) {
     if wording.is_control(c) and c is not '\t' | '\n' and not paragraph[at..].starts_with("\r\n") {
@@ -27,6 +27,10 @@ fn refuse_control_characters(paragraph: Str) {
 
 // Reads the mark that ends an owner's entry, and the white space after it.
 fn read_mark(edit scanner: Scanner) -> Then {
+  claim if succeeds {
+    has_moved_on(old scanner.rest, scanner.rest) and scanner.rest.size < old scanner.rest.size
+  }
+
   spec mark = spacing.past(old scanner).peek_byte()
   claim if succeeds {
     (result == :direct) == (mark == ';') and (result != :direct) == (mark == '.')
@@ -59,6 +63,12 @@ fn read_mark(edit scanner: Scanner) -> Then {
 }
 
 fn read_owner(edit scanner: Scanner) -> Owner {
+  proved require is_prose(scanner.rest)
+  claim never panics
+  claim if succeeds {
+    has_moved_on(old scanner.rest, scanner.rest) and scanner.rest.size < old scanner.rest.size
+  }
+
   claim every owner: Owner {
     if is_entry_next(old scanner.rest, owner) {
       succeeds and result == owner and old scanner.rest == entry_bytes(owner) + scanner.rest
@@ -130,6 +140,10 @@ fn read_owner(edit scanner: Scanner) -> Owner {
 }
 
 pub fn read_paragraph(paragraph: Str) -> Timeline {
+  // No text crashes it or keeps it going forever.
+  claim never panics
+  claim terminates
+
   claim every timeline: Timeline {
     if paragraph == paragraph_bytes(timeline.owners) { succeeds and result == timeline }
   }
@@ -144,6 +158,9 @@ pub fn read_paragraph(paragraph: Str) -> Timeline {
 
   var scanner = spacing.past(scan.new(paragraph)), owners = List<Owner>()
   while owners.last()?.then != :end {
+    decreases scanner.rest.size
+    invariant is_prose(scanner.rest)
+    invariant every at in 0..owners.size - 1 { owners[at].then != :end }
     invariant every timeline: Timeline {
       if paragraph == paragraph_bytes(timeline.owners) {
         owners.size <= timeline.owners.size

@@ -9,10 +9,14 @@ pub spec fn is_blank_next(rest: [u8]) -> Bool {
 
 // What's left of `rest` after the white space that it begins with.
 pub spec fn after_blanks(rest: [u8]) -> [u8] {
-  claim result.size <= rest.size and result == rest[rest.size - result.size..]
-  claim not is_blank_next(result)
+  claim has_moved_on(rest, result) and not is_blank_next(result)
 
   if is_blank_next(rest) { after_blanks(rest[1..]) } else { rest }
+}
+
+// Whether `rest` is what's left after consuming some of `earlier`.
+pub spec fn has_moved_on(earlier: [u8], rest: [u8]) -> Bool {
+  rest.size <= earlier.size and rest == earlier[earlier.size - rest.size..]
 }
 
 // Skips white space, and returns true if there was any.

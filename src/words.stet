@@ -42,6 +42,8 @@ fn is_accent(c: Char) -> Bool {
 // What an unquoted word can have in it. Digits are left out so that a date can't be swallowed by a
 // name, and other punctuation so that nothing can pass for a semicolon or a bracket.
 pub fn is_word_char(c: Char) -> Bool {
+  claim if c is ' ' | '\t' | '\r' | '\n' | ';' | ',' | '(' | '"' { not result }
+
   c is '.' | '&' | '\'' | '‘' | '’' | '-' | '–' | '/' | '?' or unicode.is_letter(c) or is_accent(c)
 }
 

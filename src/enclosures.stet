@@ -90,12 +90,14 @@ fn Enclosure.nests(self, content: [u8]) -> Bool {
 // Returns `content` between the marks, with the escapes that it needs.
 pub fn Enclosure.write(self, content: [u8]) -> List<u8> {
   claim result == enclosed_bytes(self, content)
+  claim if is_utf8(content) { is_utf8(result) }
 
   nests = @nests(content)
   var written: List<u8> = [@open]
   for at, byte in content {
     invariant written + escaped(self, content[at..], nests)
       == [@open] + escaped(self, content, nests)
+    invariant if is_utf8(content) { is_utf8(written + content[at..]) }
 
     if byte == backslash or (not nests and @can_escape(byte)) { written.push(backslash) }
     written.push(byte)

@@ -1,16 +1,28 @@
 // Writes a timeline as a paragraph of prose.
 import ./date_prose
-import ./enclosures { Enclosure }
-import ./reader
+import ./enclosures { Enclosure, enclosed_bytes }
+import ./phrases { notes_bytes }
+import ./reader { entry_bytes, paragraph_bytes }
 import ./timelines { Owner, Then, Timeline }
 import ./wording { Phrase }
 
 fn enclosed(enclosure: Enclosure, phrase: Str) -> Text {
+  claim result == enclosed_bytes(enclosure, phrase)
+
   enclosure.write(phrase).into_text() else panic("adding backslashes leaves valid UTF-8")
 }
 
 fn notes_text(notes: [Phrase]) -> Text {
-  notes.map(note => " {enclosed(:parentheses, note)}").join("")
+  claim result == notes_bytes(notes)
+
+  var text = ""
+  for at, note in notes {
+    invariant text.bytes + notes_bytes(notes[at..]) == notes_bytes(notes)
+
+    text.add(" {enclosed(:parentheses, note)}")
+  }
+
+  text
 }
 
 // The choices of what to put in quotes, from the best to the one that always works.
@@ -23,6 +35,11 @@ table Quoting | has_name: Bool | has_place: Bool {
 
 // Returns an owner's entry, with the mark that ends it.
 fn entry_text(owner: Owner, quoting: Quoting) -> Text {
+  claim if quoting == :both { result == entry_bytes(owner) }
+
+  proof date_prose.dates_are_a_piece(owner.acquired, owner.released)
+  proof phrases.notes_are_a_piece(owner.notes)
+
   var text: Text = if quoting.has_name { enclosed(:quotes, owner.name) } else { owner.name }
   text.add(notes_text(owner.name_notes))
   if owner.place is some(place) {
@@ -70,24 +87,51 @@ fn is_safe(entry: Str, owner: Owner, follows_gap: Bool) -> Bool {
 
 // The reader is asked what needs quotes, so that its rules aren't kept in two places.
 fn best_entry(owner: Owner, follows_gap: Bool) -> Text {
-  for quoting in Quoting.all {
+  for quoting in [Quoting.neither, :just_name, :just_place] {
     entry = entry_text(owner, quoting)
     if is_safe(entry, owner, follows_gap) { return entry }
   }
 
-  panic("quotes protect any name and any place")
+  entry_text(owner, :both)
 }
 
-pub fn write_paragraph(timeline: Timeline) -> Text {
-  claim reads_as(result, timeline.owners)
-
+fn lightly_quoted(owners: [Owner]) -> Text {
   var paragraph = "", follows_gap = false
-  for owner in timeline.owners {
+  for owner in owners {
     paragraph.add(best_entry(owner, follows_gap))
     follows_gap = owner.then == :possible_gap
   }
 
-  // It's better to stop than to print a different history.
-  if not reads_as(paragraph, timeline.owners) { panic("the prose doesn't read back the same") }
   paragraph
+}
+
+fn fully_quoted(owners: [Owner]) -> Text {
+  claim result == paragraph_bytes(owners)
+
+  var paragraph = ""
+  for at, owner in owners {
+    invariant paragraph.bytes + paragraph_bytes(owners[at..]) == paragraph_bytes(owners)
+
+    paragraph.add(entry_text(owner, :both))
+  }
+
+  paragraph
+}
+
+pub fn write_paragraph(timeline: Timeline) -> Text {
+  claim result == paragraph_bytes(timeline.owners) or reads_as(result, timeline.owners)
+  claim never panics
+  claim terminates
+
+  // Entries were only tried beside a stand-in. No real neighbor is known to do worse, but if one
+  // did, quotes around everything are proved to work.
+  paragraph = lightly_quoted(timeline.owners)
+  if reads_as(paragraph, timeline.owners) { paragraph } else { fully_quoted(timeline.owners) }
+}
+
+// Every timeline is written as prose that's read back the same.
+pub fn reads_back(timeline: Timeline) -> Bool {
+  claim succeeds and result
+
+  reader.read_paragraph(write_paragraph(timeline)) == timeline
 }

@@ -84,6 +84,10 @@ fn expect_round_trip(timeline: Timeline) {
   paragraph = write_paragraph(timeline)
   expect reader.read_paragraph(paragraph) == timeline
   expect prose_model.owners_in(paragraph) == timeline.owners
+
+  // The last resort is never needed, and it too means what it should.
+  expect paragraph == lightly_quoted(timeline.owners)
+  expect prose_model.owners_in(fully_quoted(timeline.owners)) == timeline.owners
   expect timelines.from_json(timelines.to_json([timeline])) == [timeline]
 }
 

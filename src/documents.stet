@@ -31,6 +31,9 @@ fn find_paragraphs(text: Str) -> List<(Size, Size)> {
 
 // After a mistake, the rest of its paragraph would be guesswork, but the next one can be read.
 fn read_prose(text: Str) -> List<Timeline> {
+  // No faulty paragraph is passed over.
+  claim if succeeds { reader.read_paragraph never failed }
+
   var all = List<Timeline>(), found = List<Diagnostic>()
   for (start, end) in find_paragraphs(text) {
     timeline = reader.read_paragraph(text[start..end]) catch mistake {
@@ -59,6 +62,8 @@ fn valid_utf8_size(bytes: [u8]) -> Size {
 }
 
 pub fn read(format: Format, file_name: Str, file: [u8]) -> List<Timeline> {
+  claim if succeeds { read_prose never failed and read_json never failed }
+
   bytes = file.strip_prefix("\u{feff}") else file
   text = bytes.utf8() else {
     found = [Diagnostic { at: valid_utf8_size(bytes), message: "this isn't UTF-8 text" }]

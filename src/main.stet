@@ -25,6 +25,8 @@ const stdin_name = "<stdin>"
 
 // Goes through every file even after a mistake, so that one run reports them all.
 fn read_timelines(format: Format, files: [cli.FileOrDash]) -> List<Timeline> {
+  claim if succeeds { documents.read never failed }
+
   if files.is_empty() { return documents.read(format, stdin_name, io.read_stdin()) }
 
   var all = List<Timeline>(), messages = List<Text>()
@@ -42,6 +44,9 @@ fn read_timelines(format: Format, files: [cli.FileOrDash]) -> List<Timeline> {
 }
 
 fn convert(command: Command) -> Text {
+  // One faulty paragraph or file is enough to refuse them all.
+  claim if succeeds { documents.read never failed }
+
   match command {
     :parse(files) => timelines.to_json(read_timelines(:prose, files))
     :write(files) => read_timelines(:json, files)
@@ -53,6 +58,7 @@ fn convert(command: Command) -> Text {
 fn main() -> u8 {
   // Nothing is printed as a result unless all of the input was converted.
   claim before io.with_stdout(_) { convert returned _ }
+  claim never uses Stdout except [io.with_stdout, cli.read, cli.report]
 
   options = cli.read<Options>("provenance") catch e { return cli.report(e) }
   output = convert(options.command) catch e {

@@ -36,8 +36,10 @@ test "what prose couldn't say is refused" {
   expect owner_refusal(`"acquired":{"when":{"day":"0099-01-01"}}`).contains("year 100 or later")
 }
 
-test "a misspelled field is refused" {
+test "a misspelled or repeated field is refused" {
   expect owner_refusal(`"acquired":{"when":{"year":1901},"uncertian":true}`).contains("uncertian")
+  expect owner_refusal(`"acquired":{"when":{"year":1901},"uncertain":true,"uncertain":false}`)
+    .contains("uncertain")
 }
 
 test "text that looks like half a surrogate pair is just text" {

@@ -124,13 +124,10 @@ spec fn has_parts(rest: [u8], span: Span) -> Bool {
 
 proof fn span_has_parts(rest: [u8], span: Span) {
   require is_span_next(rest, span)
-  claim has_parts(rest, span) by { cases span }
+  claim has_parts(rest, span)
 }
 
-proof fn span_begins(span: Span) {
-  claim span_bytes(span).size > 0 and span_bytes(span)[0] is '0'..='9' | 'A'..='Z'
-}
-
+// The same for a date.
 spec fn has_date_parts(rest: [u8], date: Date) -> Bool {
   from_circa = after(rest, bound_bytes(date.bound))
   from_span = after(from_circa, circa_bytes(date.circa))
@@ -147,8 +144,6 @@ spec fn has_date_parts(rest: [u8], date: Date) -> Bool {
 proof fn date_has_parts(rest: [u8], date: Date) {
   require is_date_next(rest, date)
   claim has_date_parts(rest, date)
-
-  span_begins(date.when)
 }
 
 spec fn link_bytes(first: Date, last: Date) -> [u8] {
@@ -180,12 +175,9 @@ spec fn is_date_start(rest: [u8]) -> Bool {
   rest.size > 0 and rest[0] is '0'..='9' | 'A'..='Z' | 'a'..='c'
 }
 
-proof fn date_begins(date: Date) {
-  claim is_date_start(date_bytes(date))
+proof fn date_begins(date: Date) { claim is_date_start(date_bytes(date)) }
 
-  span_begins(date.when)
-}
-
+// The same for an owner's dates.
 spec fn has_dates_parts(rest: [u8], acquired: Date?, released: Date?) -> Bool {
   later = after(rest, dates_bytes(acquired, released))
   match (acquired, released) {
@@ -210,10 +202,12 @@ proof fn dates_have_parts(rest: [u8], acquired: Date?, released: Date?) {
   require are_dates_next(rest, acquired, released)
   claim has_dates_parts(rest, acquired, released)
 
+  // Neither date begins with white space, or with a word that would be taken for "from" or "until".
   if acquired is some(first) { date_begins(first) }
   if released is some(last) { date_begins(last) }
 }
 
+// The ways in which dates begin in the standard spelling.
 pub spec fn begins_dates(rest: [u8]) -> Bool {
   is_digit_next(rest)
     or rest.starts_with("until ")
@@ -239,38 +233,15 @@ spec fn is_word_of_size(rest: [u8], size: Int) -> Bool {
     and every at in 0..size { rest[at] is 'A'..='Z' | 'a'..='z' }
 }
 
-proof fn month_is_a_word(rest: [u8], month: Int) {
-  require 1 <= month <= 12, rest.starts_with(month_bytes(month) + " ")
-  claim is_word_of_size(rest, month_bytes(month).size) by { cases month }
-}
-
 proof fn date_is_a_piece(date: Date) {
   claim is_piece(date_bytes(date)) and not date_bytes(date).ends_with(".")
-
-  prove every byte in span_bytes(date.when) { ' ' <= byte <= '~' } by { cases date.when }
-
-  wording.ascii_is_a_piece(date_bytes(date))
 }
 
 pub proof fn dates_are_a_piece(acquired: Date?, released: Date?) {
   claim is_piece(dates_bytes(acquired, released))
     and not dates_bytes(acquired, released).ends_with(".")
 
-  if acquired is some(first) {
-    date_is_a_piece(first)
-    date_begins(first)
-  }
-
-  if released is some(last) {
-    date_is_a_piece(last)
-    date_begins(last)
-    opening = if acquired is some(first) {
-      date_bytes(first) + link_bytes(first, last)
-    } else {
-      "until "
-    }
-
-    if acquired is some(first) { pieces_join(date_bytes(first), link_bytes(first, last)) }
-    pieces_join(opening, date_bytes(last))
-  }
+  // The words that link the dates are plain text too.
+  if acquired is some(first) { date_is_a_piece(first) }
+  if released is some(last) { date_is_a_piece(last) }
 }

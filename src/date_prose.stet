@@ -5,7 +5,7 @@ import unicode
 import ./dates { Bound, Century, Date, Day, Decade, Span, Year }
 import ./mistakes { Mistake, Problem }
 import ./spacing { after_blanks, has_moved_on, is_blank_next }
-import ./wording { is_piece, pieces_join }
+import ./wording { is_piece }
 
 part date_proofs
 
@@ -15,7 +15,7 @@ const lower_case = ascii_set_where(c => c is 'a'..='z')
 fn is_at_digit(scanner: Scanner) -> Bool { scanner.peek_byte() is some('0'..='9') }
 
 fn eat_bound(edit scanner: Scanner) -> Bound? {
-  claim if succeeds { has_moved_on(old scanner.rest, scanner.rest) }
+  claim has_moved_on(old scanner.rest, scanner.rest)
   spec rest = old scanner.rest.bytes
   claim if result is none {
     scanner.rest == rest
@@ -37,7 +37,7 @@ fn eat_bound(edit scanner: Scanner) -> Bound? {
 }
 
 fn eat_circa(edit scanner: Scanner) -> Bool {
-  claim if succeeds { has_moved_on(old scanner.rest, scanner.rest) }
+  claim has_moved_on(old scanner.rest, scanner.rest)
   spec rest = old scanner.rest.bytes
   claim if not rest.starts_with("c") { not result and scanner.rest == rest }
   claim if rest.starts_with("c. ") { result and scanner.rest == after_blanks(rest[3..]) }
@@ -51,7 +51,7 @@ fn eat_circa(edit scanner: Scanner) -> Bool {
 }
 
 fn eat_month(edit scanner: Scanner) -> time.Month? {
-  claim if succeeds { has_moved_on(old scanner.rest, scanner.rest) }
+  claim has_moved_on(old scanner.rest, scanner.rest)
   claim if result is some(month) {
     (old scanner.rest).starts_with(month_bytes(month))
   } else {
@@ -74,7 +74,7 @@ fn eat_month(edit scanner: Scanner) -> time.Month? {
 
 // Returns none if there are no digits, if they begin with 0, or if they don't fit in an Int.
 fn eat_number(edit scanner: Scanner) -> Int? {
-  claim if succeeds { has_moved_on(old scanner.rest, scanner.rest) }
+  claim has_moved_on(old scanner.rest, scanner.rest)
   claim every number: Int {
     if is_number_next(old scanner.rest, number) {
       result == number and old scanner.rest == signed_decimal(number) + scanner.rest
@@ -244,8 +244,6 @@ pub fn is_at_dates(scanner: Scanner) -> Bool {
   word = eat_letters(edit ahead)
   prove every month in 1..13 {
     if scanner.rest.starts_with(month_bytes(month) + " ") { word == month_bytes(month) }
-  } by {
-    month_is_a_word(scanner.rest, month)
   }
 
   prove if is_digit_next(scanner.rest) or scanner.rest.starts_with(`"`) {
@@ -259,6 +257,7 @@ pub fn is_at_dates(scanner: Scanner) -> Bool {
   }
 
   prove if scanner.rest.starts_with("before ") { is_word_of_size(scanner.rest, 6) }
+
   if word is "from" | "until" | "circa" or Bound.from_name(word) is not none { return true }
   if word is "c" | "ca" { return ahead.rest.starts_with(".") }
   if word.is_empty() { return is_at_digit(ahead) or ahead.rest.starts_with("?") }
@@ -267,7 +266,7 @@ pub fn is_at_dates(scanner: Scanner) -> Bool {
 
 // Consumes the dash or the "until" that comes between two dates.
 fn eat_link(edit scanner: Scanner) -> Bool {
-  claim if succeeds { has_moved_on(old scanner.rest, scanner.rest) }
+  claim has_moved_on(old scanner.rest, scanner.rest)
   spec rest = old scanner.rest.bytes
   claim if rest.starts_with("–") { result and scanner.rest == after_blanks(rest[3..]) }
   claim if rest.starts_with(" until ") { result and scanner.rest == after_blanks(rest[7..]) }

@@ -101,7 +101,6 @@ proof fn is_found(enclosure: Enclosure, source: [u8], content: [u8]) {
 
   if source.starts_with(enclosed_bytes(enclosure, content)) {
     nests = is_balanced(enclosure, content, 0)
-    prove source[1..] == escaped(enclosure, content, nests) + [enclosure.close] + source[size..]
     reading_undoes_escaping(enclosure, content, nests, source[size..], 0, [])
   }
 }

@@ -30,7 +30,5 @@ pub proof fn notes_are_a_piece(notes: [Phrase]) {
   if notes.first() is some(note) {
     notes_are_a_piece(notes[1..])
     enclosures.enclosing_keeps_a_line(:parentheses, note)
-    wording.pieces_join(" ", enclosed_bytes(:parentheses, note))
-    wording.pieces_join(" " + enclosed_bytes(:parentheses, note), notes_bytes(notes[1..]))
   }
 }

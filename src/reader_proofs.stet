@@ -62,7 +62,6 @@ spec data Stages {
   dates: List<u8>,
   notes: List<u8>,
   mark: List<u8>,
-  later: List<u8>,
 }
 
 spec fn stages_of(rest: [u8], owner: Owner) -> Stages {
@@ -71,9 +70,10 @@ spec fn stages_of(rest: [u8], owner: Owner) -> Stages {
   notes = notes_bytes(owner.notes) + mark
   dates = dates_part_bytes(owner) + notes
   place = place_bytes(owner) + dates
-  Stages { name_notes: notes_bytes(owner.name_notes) + place, place, dates, notes, mark, later }
+  Stages { name_notes: notes_bytes(owner.name_notes) + place, place, dates, notes, mark }
 }
 
+// At each stage, what comes next is what that part's reader claims to read back.
 spec fn has_stages(rest: [u8], owner: Owner) -> Bool {
   left = stages_of(rest, owner)
   has_more = has_dates(owner) or owner.place is not none
@@ -108,17 +108,17 @@ proof fn entry_has_stages(rest: [u8], owner: Owner) {
 proof fn entry_is_a_piece(owner: Owner) {
   claim is_piece(entry_bytes(owner))
 
-  phrases.notes_are_a_piece(owner.name_notes)
-  phrases.notes_are_a_piece(owner.place_notes)
-  phrases.notes_are_a_piece(owner.notes)
+  // Each part is one, in the order that they're written, and so is what comes between them.
   enclosures.enclosing_keeps_a_line(:quotes, owner.name)
-  date_prose.dates_are_a_piece(owner.acquired, owner.released)
+  phrases.notes_are_a_piece(owner.name_notes)
   if owner.place is some(place) { enclosures.enclosing_keeps_a_line(:quotes, place) }
+  phrases.notes_are_a_piece(owner.place_notes)
+  date_prose.dates_are_a_piece(owner.acquired, owner.released)
+  phrases.notes_are_a_piece(owner.notes)
   prove is_piece(", ") and is_piece([]) and is_piece(mark_bytes(owner.then))
-  prove is_piece(place_bytes(owner))
-  prove is_piece(dates_part_bytes(owner))
 }
 
+// So the reader finds no control character to refuse.
 proof fn paragraph_is_a_piece(owners: [Owner]) {
   claim is_piece(paragraph_bytes(owners))
 

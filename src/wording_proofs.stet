@@ -21,6 +21,7 @@ pub spec fn is_prose(text: [u8]) -> Bool {
   }
 }
 
+// Text with no control characters at all.
 pub spec fn is_line(text: [u8]) -> Bool {
   every at in 0..text.size { not is_control_at(text, at) }
 }
@@ -36,21 +37,15 @@ spec fn is_control_code(code: Int) -> Bool {
   code < 0x20 or 0x7f <= code <= 0x9f or code is 0x2028 | 0x2029
 }
 
+// Looking for control characters among the bytes finds the same ones as decoding them does.
 proof fn controls_agree(text: [u8]) {
   require is_utf8(text)
   claim is_line(text) == every code in utf8_chars(text) { not is_control_code(code) }
   decreases text.size
 
   if text.size > 0 {
-    utf8_rest(text)
     width = utf8_width(text[0])
     controls_agree(text[width..])
-    prove is_control_at(text, 0) == is_control_code(utf8_point(text, 0))
-    prove every at in width..text.size {
-      is_control_at(text, at) == is_control_at(text[width..], at - width)
-    }
-
-    prove is_line(text) == (not is_control_at(text, 0) and is_line(text[width..]))
   }
 }
 
@@ -60,7 +55,8 @@ pub proof fn words_join(first: [u8], second: [u8]) {
   }
 }
 
-// A line that doesn't begin in the middle of a character.
+// A line that doesn't begin in the middle of a character, so joining it to another can't make a
+// control character.
 pub spec fn is_piece(text: [u8]) -> Bool {
   opaque
   is_line(text) and not is_continuation_byte(text, 0)
@@ -69,9 +65,4 @@ pub spec fn is_piece(text: [u8]) -> Bool {
 pub proof fn pieces_join(first: [u8], second: [u8]) {
   about is_piece(first + second)
   claim if is_piece(first) and is_piece(second) { is_piece(first + second) }
-}
-
-pub proof fn ascii_is_a_piece(text: [u8]) {
-  require every byte in text { ' ' <= byte <= '~' }
-  claim is_piece(text)
 }

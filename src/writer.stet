@@ -16,12 +16,7 @@ fn notes_text(notes: [Phrase]) -> Text {
   claim result == notes_bytes(notes)
 
   var text = ""
-  for at, note in notes {
-    invariant text.bytes + notes_bytes(notes[at..]) == notes_bytes(notes)
-
-    text.add(" {enclosed(:parentheses, note)}")
-  }
-
+  for note in notes { text.add(" {enclosed(:parentheses, note)}") }
   text
 }
 
@@ -37,6 +32,7 @@ table Quoting | has_name: Bool | has_place: Bool {
 fn entry_text(owner: Owner, quoting: Quoting) -> Text {
   claim if quoting == :both { result == entry_bytes(owner) }
 
+  // A quoted entry never ends with a period of its own.
   proof date_prose.dates_are_a_piece(owner.acquired, owner.released)
   proof phrases.notes_are_a_piece(owner.notes)
 

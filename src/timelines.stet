@@ -47,7 +47,8 @@ pub fn to_json(timelines: List<Timeline>) -> Text {
   claim from_json(result) == timelines
   claim json.try_decode<List<Timeline>>(result) == timelines
 
-  text = json.pretty(json.encode(timelines)) + "\n"
+  var text = json.pretty(json.encode(timelines))
+  text.add("\n")
 
   // `from_json` would refuse one. `encode` is proved to write none, but `pretty` doesn't say so.
   if json.has_lone_surrogate(text) { panic("indenting doesn't split a surrogate pair") }

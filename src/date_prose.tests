@@ -91,3 +91,17 @@ test "dates are read and refused just as the model has it" (seed: Int) {
   // The comparison would say little if the texts were all of one kind.
   expect 0 < accepted < 100
 }
+
+test "the order of two dates is judged as the model has it, at the edges of each kind of span" {
+  edges = [
+    "19th century", "20th century", "1799", "1800", "1890s", "1899", "1900", "1900s", "1901",
+    "1909", "1910", "January 1900", "February 1900", "December 1900", "1 January 1900",
+    "31 January 1900", "1 February 1900", "31 December 1900", "31 December 1909",
+  ]
+  for first in edges {
+    for last in edges {
+      text = "{first} until {last}"
+      expect (text, reading_of(text)) == (text, date_model.dates_in(text))
+    }
+  }
+}

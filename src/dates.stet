@@ -45,6 +45,17 @@ table Span.end(self) -> Point {
 
 fn Date.is_firm(self) -> Bool { not @circa and not @uncertain }
 
+// Whether `day` could be the one that's meant by `span`.
+spec fn Span.covers(self, day: time.Date) -> Bool {
+  match self {
+    :century(century) => century - 1 <= day.year / 100 and day.year <= century * 100
+    :decade(year) => day.year / 10 == year / 10
+    :year(year) => day.year == year
+    :month(month) => day.year == month.year and day.month == month.month
+    :day(exact) => day == exact
+  }
+}
+
 // Returns true if an owner with these dates certainly lost the work before getting it.
 pub fn runs_backward(acquired: Date?, released: Date?) -> Bool {
   // A date that's missing or in doubt is never a reason to refuse a record.
@@ -54,6 +65,19 @@ pub fn runs_backward(acquired: Date?, released: Date?) -> Bool {
 
   claim if result {
     released is some(date) and not date.circa and not date.uncertain
+  }
+
+  // Nor is a record refused if the owner could have had the work, even for one day.
+  claim every got: time.Date {
+    every lost: time.Date {
+      if result
+          and acquired is some(from)
+          and released is some(to)
+          and from.when.covers(got)
+          and to.when.covers(lost) {
+        (lost.year, lost.month, lost.day) < (got.year, got.month, got.day)
+      }
+    }
   }
 
   first = acquired else return false

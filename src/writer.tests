@@ -13,6 +13,7 @@ test "prose in the standard form is written as it was, with no more quotes than 
     `"Ann Lee, Rome", Rome; Bob, "1901"; "A;B", "by the sea"; Cy, "Jr.".`,
     `"Ann \"Nan\" \\ Lee" (1\) first) (a (b) "c").`,
     `Charles I, London. Ann Lee, "Washington, D.C.". "Acme Co".`,
+    `Ann Lee. "van Gogh", Paris (a), 1890. "& Sons", 1901. "Ltd. Editions" (b).`,
   )
   expect rewritten(paragraph) == paragraph
 }

@@ -7,6 +7,8 @@
   only stricter choice is to refuse every gap after an unquoted word, even "Ann Lee. Bob Ray."
 - **Should dates that run backward from one owner to the next be refused?** They're accepted, since
   sources disagree, and the order of the text is the record. Only one owner's own dates are compared.
+- **Does "after 1901" leave out 1901 itself?** It's taken not to, so `after 1901 until 1901` is
+  accepted. Only dates whose spans don't overlap can run backward.
 - **What does a date on its own mean?** It's taken as when the owner acquired the work.
 - **Does the last period mean a gap?** It's taken as the end of the record, and nothing more.
 

@@ -57,21 +57,38 @@ It exits with 1 for a mistake in the input, 2 for a wrong command or a file that
 
 ## How sure it is
 **Proved**
+- Every timeline is written as a paragraph that's read back as the same timeline, and writing it
+  never crashes or goes on forever. `write` first tries a paragraph with few quotes, and keeps it if
+  it reads back. Otherwise it quotes every name and place, which is proved to read back. Joining
+  paragraphs into a file, and cutting a file into paragraphs, are only tested.
+- An owner's dates, in the spelling that `write` uses, are taken for dates and read back the same,
+  so a doubt stays a doubt. The other spellings are only tested.
 - Any text that's written in quotes or as a note is read back whole, up to its own closing mark,
-  whatever is inside it or after it. Tidying its white space afterward is only tested.
+  whatever is inside it or after it.
+- No paragraph can crash its reader or keep it going forever. That doesn't cover reading files or
+  JSON, or printing errors, and no proof covers running out of memory.
 - At the end of an entry, a semicolon and nothing else is a direct transfer, and only a period is a
-  gap or the end. Finding the end of an entry is only tested.
+  gap or the end. Finding the end of an unquoted name or place is only tested.
 - A word that's classed as an abbreviation is never followed by a gap, and a full word never keeps
-  a period except before a comma. Classing the words, and acting on the answer, are only tested.
-- The JSON that's made from timelines decodes to the same timelines, doubts about dates included.
-- A date with `c.` or `?` is never counted as running backward.
-- The result is only printed after the whole conversion has succeeded.
+  a period except before a comma. In a place, only a prefix such as `St.` runs on into what could be
+  the next owner. Classing a word and its neighbors, and acting on the answer, are only tested.
+- The JSON that `parse` prints decodes to the same timelines, doubts about dates included, by the
+  strict decoder that `write` uses. That rests on the check below.
+- Two dates are never counted as running backward if either has `c.` or `?`, or if their spans have
+  days that are in order. That the backward ones are refused is only tested.
+- No result is printed unless the whole conversion has succeeded, and it doesn't succeed if any
+  paragraph or file was refused.
 
 **Checked on every run**
-- `write` reads each paragraph back, and stops without printing anything unless that gives the same
-  timeline. That it never has to stop is tested, on generated timelines with awkward names.
+- `parse` stops without printing anything if indenting its JSON has left half of a surrogate pair
+  in it. The JSON library doesn't promise that it can't, though it's never been seen to.
 
 **Only tested**
-- The rest of the convention, including how dates are read, and where errors point.
-- That no input crashes it, and that it copes with files of a few megabytes. It holds all of its
-  input and output in memory.
+- That the program follows CONVENTION.md in what it accepts, what it refuses and where its errors
+  point. The tests compare it with a second, plain reader that's written from that document and
+  shares only its types with the program (src/*_model.tests). They use drawn text with slips in it,
+  each kind of word between each kind of neighbor, and what `write` writes.
+- That its word lists are those in CONVENTION.md, which the tests read them from.
+- That `write` only adds the quotes that are needed, and never has to quote everything.
+- Which JSON is refused, that no file crashes it, and that it copes with files of a few megabytes.
+  It holds all of its input and output in memory.

@@ -125,3 +125,19 @@ test "each list in CONVENTION.md has its own effect" {
     expect place_in("Detroit, {word}.") fails Mistake { at: 9, problem: :misplaced_suffix }
   }
 }
+
+test "an initial or an abbreviation right after a mark isn't taken for a full word" {
+  name = each(
+    "Thomas O'C. Sloane.",
+    "Ann ‘Mme. Rose’ Lee.",
+    "possibly ?J. Rose.",
+    "Thomas Agnew&Co. Fine Art.",
+  )
+  expect name_in(name) fails Mistake { at: name.find_or_end('.'), problem: :unclear_period }
+  expect place_in("Minneapolis–St. Paul.") fails Mistake { at: 16, problem: :unclear_period }
+}
+
+test "a possessive is still a full word" {
+  house = each("Christie's", "Christie’s")
+  expect name_in("sale at {house}. Bob Ray.") == "sale at {house}|. Bob Ray."
+}

@@ -1,7 +1,9 @@
 import random
+import ./convention
 import ./drawing
 import ./mistakes { Problem }
 import ./prose_model
+import ./words
 
 fn year(number: dates.Year) -> Date { Date { when: :year(number) } }
 
@@ -122,6 +124,46 @@ test "the transfers and gaps are exactly the marks between entries" (
   expected.push((last.owner_name, :end))
   owners = read_paragraph(if is_wrapped { text.replace(" ", "\r\n  ") } else { text }).owners
   expect owners.map(owner => ("{owner.name}", owner.then)) == expected
+}
+
+// The model shares any mistake that's in CONVENTION.md. So the tests that use this say what a
+// paragraph really means, and allow that or a request for quotes, but never another reading.
+fn expect_no_misreading(paragraph: Str, owner_count: Int) {
+  timeline = read_paragraph(paragraph) catch mistake {
+    if mistake.problem == :unclear_period { return }
+    panic("{paragraph} is refused, but not for a period")
+  }
+
+  found = timeline.owners.size
+  if found != owner_count {
+    panic("{paragraph} has {owner_count} owners, but {found} were read")
+  }
+}
+
+const abbreviations = convention.titles + convention.prefixes + convention.suffixes
+
+// Whatever can be in an unquoted word, besides letters, accents and periods.
+fn word_marks() -> List<Char> {
+  var marks = List<Char>()
+  for code in 0..=0x10ffff {
+    c = Char.of(u32(code)) else continue
+    if c != '.' and words.is_word_char(c) and unicode.is_punctuation_or_symbol(c) { marks.push(c) }
+  }
+
+  marks
+}
+
+test "no gap is invented after an initial or an abbreviation, whatever mark it follows" {
+  marks = word_marks()
+  initials: List<Text> = ["J", "S", "V", "É", "E\u{301}"]
+  shortened = initials + abbreviations.filter(word => not word.has('.'))
+  for opening in ["Ann ", "Ann O", "Ann d", "Ann Holford", "Ann Lee, ", "Ann Lee, Zoë"] {
+    for mark in marks {
+      for word in shortened {
+        expect_no_misreading("{opening}{mark}{word}. Holford.", owner_count: 1)
+      }
+    }
+  }
 }
 
 // Returns true if both accept the text, and false if both refuse it at the same spot.

@@ -159,6 +159,7 @@ test "no gap is invented after an initial or an abbreviation, whatever mark it f
   shortened = initials + abbreviations.filter(word => not word.has('.'))
   for opening in ["Ann ", "Ann O", "Ann d", "Ann Holford", "Ann Lee, ", "Ann Lee, Zoë"] {
     for mark in marks {
+      if opening.ends_with(", ") and mark == '?' { continue }  // That begins dates, not a place.
       for word in shortened {
         expect_no_misreading("{opening}{mark}{word}. Holford.", owner_count: 1)
       }

@@ -54,6 +54,26 @@ pub fn is_word(text: Str) -> Bool {
   true
 }
 
+// Whether `text` is an abbreviation or could well be one, wherever it stands.
+fn is_spelled_as_abbreviation(text: Str) -> Bool {
+  all_known = convention.titles + convention.prefixes + convention.suffixes
+  has_lower_case = text.chars.any(c => unicode.is_lower(c))
+  has_vowel = text.lower_ascii().chars.any(c => c is 'a' | 'e' | 'i' | 'o' | 'u' | 'y')
+  ends_in_capital = without_accents(text).last() is some(c) and unicode.is_upper(c)
+  all_known.any(known => known.equals_no_case_ascii(text))
+    or is_one_letter(text)
+    or (has_lower_case and ((text.is_ascii() and not has_vowel) or ends_in_capital))
+}
+
+fn after_last_mark(word: Str) -> Text {
+  var letters = ""
+  for c in word.chars {
+    if unicode.is_letter(c) or is_accent(c) { letters.push_char(c) } else { letters.clear() }
+  }
+
+  letters
+}
+
 // What comes after a period.
 pub type Sequel = comma | semicolon | note | quote | word(Text) | nothing
 
@@ -81,15 +101,11 @@ pub fn meaning_of_period(word: Str, is_in_name: Bool, previous: Text?, next: Seq
     convention.prefixes.has(part) and not follows_proper_word
   }
 
-  all_known = convention.titles + convention.prefixes + convention.suffixes
-  has_lower_case = part.chars.any(c => unicode.is_lower(c))
-  has_vowel = part.lower_ascii().chars.any(c => c is 'a' | 'e' | 'i' | 'o' | 'u' | 'y')
-  ends_in_capital = without_accents(part).last() is some(c) and unicode.is_upper(c)
+  is_possessive = word.replace("’", "'").ends_with("'s")
   could_be_abbreviation = (is_in_name and previous is none)
     or (is_in_name and follows_title and letters_of(part).size <= 4)
-    or all_known.any(known => known.equals_no_case_ascii(part))
-    or is_one_letter(part)
-    or (has_lower_case and ((part.is_ascii() and not has_vowel) or ends_in_capital))
+    or is_spelled_as_abbreviation(part)
+    or (is_spelled_as_abbreviation(after_last_mark(word)) and not is_possessive)
   is_full = not is_known and not could_be_abbreviation
 
   is_in_rule_2 = match next {

@@ -78,6 +78,11 @@ fn looks_abbreviated(part: Str) -> Bool {
     or (has_lower_case and (lacks_vowels or ends_in_capital))
 }
 
+// The letters after a word's last mark, such as the C of O'C or the St of Minneapolis–St.
+fn last_letters(word: Str) -> Str {
+  unicode.split_suffix_where(word, c => unicode.is_letter(c) or is_accent(c)).1
+}
+
 // `word` comes without its last period.
 pub fn kind_of(word: Str) -> Kind {
   part = last_part(word)
@@ -89,7 +94,11 @@ pub fn kind_of(word: Str) -> Kind {
     return if part is "I" | "V" | "X" { :numeral } else { :initial }
   }
 
-  if looks_abbreviated(part) { return :suspect }
+  is_possessive = part.ends_with("'s") or part.ends_with("’s")
+  if looks_abbreviated(part) or (not is_possessive and looks_abbreviated(last_letters(part))) {
+    return :suspect
+  }
+
   if part.char_list().count(c => unicode.is_letter(c)) <= 4 { :short } else { :full }
 }
 

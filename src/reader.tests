@@ -128,16 +128,9 @@ test "the transfers and gaps are exactly the marks between entries" (
 
 // The model shares any mistake that's in CONVENTION.md. So the tests that use this say what a
 // paragraph really means, and allow that or a request for quotes, but never another reading.
-fn expect_no_misreading(paragraph: Str, owner_count: Int) {
-  timeline = read_paragraph(paragraph) catch mistake {
-    if mistake.problem == :unclear_period { return }
-    panic("{paragraph} is refused, but not for a period")
-  }
-
-  found = timeline.owners.size
-  if found != owner_count {
-    panic("{paragraph} has {owner_count} owners, but {found} were read")
-  }
+fn is_right_or_unclear(paragraph: Str, owner_count: Int) -> Bool {
+  timeline = read_paragraph(paragraph) catch mistake { return mistake.problem == :unclear_period }
+  timeline.owners.size == owner_count
 }
 
 const abbreviations = convention.titles + convention.prefixes + convention.suffixes
@@ -161,7 +154,7 @@ test "no gap is invented after an initial or an abbreviation, whatever mark it f
     for mark in marks {
       if opening.ends_with(", ") and mark == '?' { continue }  // That begins dates, not a place.
       for word in shortened {
-        expect_no_misreading("{opening}{mark}{word}. Holford.", owner_count: 1)
+        expect is_right_or_unclear("{opening}{mark}{word}. Holford.", owner_count: 1)
       }
     }
   }

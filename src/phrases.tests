@@ -141,3 +141,21 @@ test "a possessive is still a full word" {
   house = each("Christie's", "Christie’s")
   expect name_in("sale at {house}. Bob Ray.") == "sale at {house}|. Bob Ray."
 }
+
+test "a suffix that could begin the next owner's name doesn't hide the gap before it" {
+  name = each(
+    "Knoedler & Co. Cie Générale Transatlantique.",
+    "Knoedler & Co. Corp. of London.",
+    "Henry V. Ave Maria University.",
+  )
+  expect name_in(name) fails Mistake { at: name.find_or_end('.'), problem: :unclear_period }
+  expect place_in("Washington, D.C. Co Westerik.") fails Mistake {
+    at: 15,
+    problem: :unclear_period,
+  }
+}
+
+test "a suffix that ends a name still goes with it" {
+  name = each("Lee & Co. Ltd", "Lee Bros. Co. Inc.", "Lee & Co. Inc. and Ray & Co. Ltd & Cy")
+  expect name_in("{name}; Bob.") == "{name}|; Bob."
+}

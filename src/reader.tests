@@ -128,9 +128,13 @@ test "the transfers and gaps are exactly the marks between entries" (
 
 // The model shares any mistake that's in CONVENTION.md. So the tests that use this say what a
 // paragraph really means, and allow that or a request for quotes, but never another reading.
-fn is_right_or_unclear(paragraph: Str, owner_count: Int) -> Bool {
-  timeline = read_paragraph(paragraph) catch mistake { return mistake.problem == :unclear_period }
-  timeline.owners.size == owner_count
+fn misreading(paragraph: Str, owner_count: Int) -> Text? {
+  timeline = read_paragraph(paragraph) catch mistake {
+    return if mistake.problem == :unclear_period { none } else { "{paragraph} is refused" }
+  }
+
+  found = timeline.owners.size
+  if found == owner_count { none } else { "{paragraph} is read as {found}, not {owner_count}" }
 }
 
 const abbreviations = convention.titles + convention.prefixes + convention.suffixes
@@ -154,7 +158,25 @@ test "no gap is invented after an initial or an abbreviation, whatever mark it f
     for mark in marks {
       if opening.ends_with(", ") and mark == '?' { continue }  // That begins dates, not a place.
       for word in shortened {
-        expect is_right_or_unclear("{opening}{mark}{word}. Holford.", owner_count: 1)
+        expect misreading("{opening}{mark}{word}. Holford.", owner_count: 1) is none
+      }
+    }
+  }
+}
+
+// Entries that are plainly finished, and whose last word has a period of its own.
+fn finished_entries() -> List<Text> {
+  others: List<Text> = ["Henry V", "Amartya Sen", "Holford S.A", "Ann, Bond St", "Ann, London W"]
+  others + convention.suffixes.flat_map(word => ["Holford {word}", "Ann, Holford {word}"])
+}
+
+test "no gap is hidden after a finished entry, whatever word the next owner begins with" {
+  set_time_limit(120s)
+  entries = finished_entries()
+  for opening in abbreviations + convention.after_comma + ["Ann", "J", "van", "?"] {
+    for rest in [" Holford", ". Holford", " of London", ". of London", " du Nord", "-Holford"] {
+      for entry in entries {
+        expect misreading("{entry}. {opening}{rest}, 1901.", owner_count: 2) is none
       }
     }
   }

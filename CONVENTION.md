@@ -59,7 +59,9 @@ A period at the end of a word is read by the first of these rules that fits:
 
 1. **Before a comma,** it's part of the word: `Merion, Pa., 1912`.
 2. **After a known abbreviation,** it's part of the word if a semicolon, a note, a suffix, `&`,
-   `and`, `et` or `of` comes next: `Knoedler & Co.; Ann Lee`.
+   `and`, `et` or `of` comes next: `Knoedler & Co.; Ann Lee`. A suffix could also begin the next
+   owner's name (`Cie Générale`), so it doesn't count if a word follows it, other than a suffix,
+   `&`, `and` or `et`.
 3. **After a leading abbreviation,** it's part of the word if any other word comes next:
    `Mrs. J. P. Morgan`. A word is *proper* here unless it's `&`, a title or a prefix, or begins in
    lower case. The leading abbreviations are:
@@ -69,9 +71,9 @@ A period at the end of a word is read by the first of these rules that fits:
 4. **At the end of the paragraph,** the period of a suffix, or of joined initials that aren't
    leading, is part of the word and also ends the record: `Washington, D.C.` After a word that
    isn't a known abbreviation, it only ends the record.
-5. **After a full word,** it's a gap, unless what comes next is one of the things in rule 2, or
-   begins in lower case. A word is *full* unless it's a known abbreviation, or could well be an
-   unknown one, because it:
+5. **After a full word,** it's a gap, unless what comes next is any suffix or another of the things
+   in rule 2, or begins in lower case. A word is *full* unless it's a known abbreviation, or could
+   well be an unknown one, because it:
    - is the first word of a name (`Cav. Rossi`);
    - has up to four letters, and follows a title or a prefix in a name (`Dr. med. Roth`);
    - is a known abbreviation in other capitals (`MRS.`), or one letter of a script without cases;

@@ -12,7 +12,8 @@ pub type Position =
 pub type Next =
   | comma
   | semicolon_or_note
-  | joiner
+  | joiner          // a word that no owner begins with, such as & or a last Ltd
+  | opening_suffix  // a suffix that one could begin with, as in Cie Générale
   | lower_case
   | capital  // or anything else that has no case
   | quote
@@ -23,6 +24,9 @@ pub type Role =
   | ends_entry  // It's a gap, or at the end of the paragraph it's the last period.
   | in_word_and_ends_record
   | unclear
+
+// Whether this could be the first word of another owner's unquoted name.
+spec fn Next.could_be_owner(self) -> Bool { self is :capital | :lower_case | :opening_suffix }
 
 // What a word allows its period to mean.
 type Class =
@@ -51,6 +55,7 @@ table role_by_class(class: Class, next: Next) -> Role {
   _                                | :comma                        => :in_word
   :leading or :closing or :two_way | :semicolon_or_note or :joiner => :in_word
   :leading                         | :lower_case or :capital       => :in_word
+  :leading                         | :opening_suffix               => :in_word
   :closing                         | :end                          => :in_word_and_ends_record
   :suspect or :full                | :end                          => :ends_entry
   :full                            | :capital or :quote            => :ends_entry
@@ -67,19 +72,17 @@ pub fn role(kind: Kind, is_in_name: Bool, position: Position, next: Next) -> Rol
   claim if kind is :short | :full and next != :comma { result is :ends_entry | :unclear }
 
   // Nor does a word that can end a name, such as Jr., run on into what could be the next owner.
-  claim if kind == :suffix and next is :capital | :lower_case | :quote { result == :unclear }
+  claim if kind == :suffix and (next.could_be_owner() or next == :quote) { result == :unclear }
 
   // A place can be the last thing before a gap, so there only a prefix that begins it, or follows a
   // title or a linking word, runs on into another word: St. Louis, but not London W. Bob Ray.
-  claim if not is_in_name and next is :capital | :lower_case and result == :in_word {
+  claim if not is_in_name and next.could_be_owner() and result == :in_word {
     kind == :prefix and position != :after_proper_word
   }
 
   // What has come to a proper word could be a whole name, so only an initial runs on from there,
   // and not the I of Charles I. or the Sen of Amartya Sen.
-  claim if position == :after_proper_word
-      and next is :capital | :lower_case
-      and result == :in_word {
+  claim if position == :after_proper_word and next.could_be_owner() and result == :in_word {
     kind == :initial and is_in_name
   }
 

@@ -66,6 +66,14 @@ fn read_enclosed(edit scanner: Scanner, enclosure: Enclosure) -> Phrase {
   phrase
 }
 
+// Returns true if a suffix could begin an owner's name, as in Cie Générale or Corp. of London.
+// `rest` is the text after it.
+fn could_open_name(rest: Str) -> Bool {
+  scanner = spacing.past(scan.new(rest))
+  word = peek_word(scanner)
+  is_at_word(scanner) and (word == "of" or not (words.is_joiner(word) or words.is_suffix(word)))
+}
+
 // `rest` is the text after a period.
 fn what_follows(rest: Str) -> Next {
   scanner = spacing.past(scan.new(rest))
@@ -76,6 +84,9 @@ fn what_follows(rest: Str) -> Next {
     some(';' | '(') => :semicolon_or_note
     some('"') => :quote
     some(_) if words.is_joiner(word) => :joiner
+    some(_) if words.is_suffix(word) => {
+      if could_open_name(scanner.rest[word.size..]) { :opening_suffix } else { :joiner }
+    }
     some(_) if words.starts_in_lower_case(word) => :lower_case
     some(_) => :capital
   }

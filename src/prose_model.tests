@@ -24,6 +24,12 @@ data Token { kind: Kind, text: Text, at: Size, is_spaced: Bool }
 
 fn Token.refusal(self) -> Refused { Refused { from: @at, to: @at + max(@text.size - 1, 0) } }
 
+// Returns the unquoted word that the token begins with, or "" if it doesn't begin with one.
+fn Token.first_word(self) -> Text {
+  if @text.starts_with(".") { return "" }
+  unicode.split_prefix_where(@text, c => word_model.is_allowed(c)).0
+}
+
 // Returns the size and the content of the quotes or the note that `rest` begins with.
 fn enclosure_in(rest: Str, open: Char, close: Char) -> (Size, Phrase?) {
   var content = "", depth = 1, is_escaped = false, is_right = true
@@ -89,7 +95,10 @@ fn Model.put_back_period(edit self, token: Token) {
 
 fn Model.sequel(self) -> Sequel {
   match @token().kind {
-    :bare => :word(unicode.split_prefix_where(@token().text, c => word_model.is_allowed(c)).0)
+    :bare => {
+      word = @token().first_word()
+      :word(word, if word == @token().text { @token(1).first_word() } else { "" })
+    }
     :comma => :comma
     :semicolon => :semicolon
     :quoted(_) => :quote

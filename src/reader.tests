@@ -226,6 +226,10 @@ test "a period is read as the model has it, after each kind of word and between 
     " & Son.",
     " of Rome.",
     " Ltd.",
+    " Ltd & Son.",
+    " Co. Ltd.",
+    " Cie Holford.",
+    " Corp. of Rome.",
   ]
   for word in drawing.sample_words {
     for sequel in sequels { _ = compare_with_model("{opening}{previous}{word}.{sequel}") }

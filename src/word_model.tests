@@ -30,6 +30,8 @@ fn is_title_or_prefix(word: Str) -> Bool {
   (convention.titles + convention.prefixes).has(last_part(word))
 }
 
+fn is_listed_suffix(word: Str) -> Bool { convention.suffixes.has(word.trim_suffix(".")) }
+
 pub fn is_allowed(c: Char) -> Bool {
   unicode.is_letter(c) or is_accent(c) or ".&'‘’-–/?".char_list().has(c)
 }
@@ -74,8 +76,8 @@ fn after_last_mark(word: Str) -> Text {
   letters
 }
 
-// What comes after a period.
-pub type Sequel = comma | semicolon | note | quote | word(Text) | nothing
+// What comes after a period. A word comes with the word after it, which is empty if there's none.
+pub type Sequel = comma | semicolon | note | quote | word(Text, Text) | nothing
 
 pub type Meaning = part_of_word | part_of_word_and_end | gap_or_end | error
 
@@ -110,16 +112,21 @@ pub fn meaning_of_period(word: Str, is_in_name: Bool, previous: Text?, next: Seq
 
   is_in_rule_2 = match next {
     :semicolon | :note => true
-    :word(other) => convention.joiners.has(other) or convention.suffixes.has(other.trim_suffix("."))
+    :word(other, _) => convention.joiners.has(other) or is_listed_suffix(other)
     else => false
   }
 
-  is_before_lower_case = next is :word(other) and begins_in_lower_case(other)
+  does_not_count = next is :word(other, later)
+    and is_listed_suffix(other)
+    and later is not "" | "&" | "and" | "et"
+    and not is_listed_suffix(later)
+
+  is_before_lower_case = next is :word(other, _) and begins_in_lower_case(other)
 
   // These are the six rules, in order.
   if next is :comma { return :part_of_word }
-  if is_known and is_in_rule_2 { return :part_of_word }
-  if is_leading and next is :word(_) { return :part_of_word }
+  if is_known and is_in_rule_2 and not does_not_count { return :part_of_word }
+  if is_leading and next is :word(_, _) { return :part_of_word }
   if next is :nothing {
     if is_suffix or (is_joined and not is_leading) { return :part_of_word_and_end }
     return if is_known { :error } else { :gap_or_end }

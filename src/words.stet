@@ -122,4 +122,6 @@ pub fn find_stray_period(word: Str) -> Size? {
 
 pub fn extends_name_after_comma(word: Str) -> Bool { after_comma.has(word.trim_suffix(".")) }
 
-pub fn is_joiner(word: Str) -> Bool { joiners.has(word) or suffixes.has(word.trim_suffix(".")) }
+pub fn is_joiner(word: Str) -> Bool { joiners.has(word) }
+
+pub fn is_suffix(word: Str) -> Bool { suffixes.has(word.trim_suffix(".")) }

@@ -159,3 +159,14 @@ test "a suffix that ends a name still goes with it" {
   name = each("Lee & Co. Ltd", "Lee Bros. Co. Inc.", "Lee & Co. Inc. and Ray & Co. Ltd & Cy")
   expect name_in("{name}; Bob.") == "{name}|; Bob."
 }
+
+test "letters that close a whole name aren't taken for the next owner's initials" {
+  name =
+    each("Pierre d'Arcy, M.D", "Amartya Sen, M.D", "Galerie d'Orsay S.A", "Bruun Rasmussen A/S")
+  expect name_in("{name}. Bob Ray.") fails Mistake { at: name.size, problem: :unclear_period }
+}
+
+test "initials and titles still lead after a linking word or a slash" {
+  name = each("estate of J.P. Morgan", "sold to Mrs. M.D. Lee", "A. Lee/B. Ray")
+  expect name_in("{name}.") == "{name}|."
+}

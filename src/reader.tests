@@ -182,6 +182,24 @@ test "no gap is hidden after a finished entry, whatever word the next owner begi
   }
 }
 
+test "no gap is hidden after a whole name, however its surname is spelled" {
+  surnames = ["Holford", "d'Arcy", "d’Éon", "duPont", "al-Sabah", "'t Hart", "van Gogh", "王"]
+  for surname in surnames {
+    for ending in abbreviations + ["S.A", "M.D", "V", "A/S", "K/S", "c/o"] {
+      expect misreading("Ann {surname} {ending}. Bob Ray.", owner_count: 2) is none
+      expect misreading("Ann, {surname} {ending}. Bob Ray.", owner_count: 2) is none
+    }
+  }
+}
+
+test "no gap is hidden after a comma and a name's last word, whatever comes before them" {
+  for previous in drawing.sample_words + abbreviations {
+    for ending in convention.after_comma {
+      expect misreading("Ann {previous}, {ending}. Bob Ray.", owner_count: 2) is none
+    }
+  }
+}
+
 // Returns true if both accept the text, and false if both refuse it at the same spot.
 fn compare_with_model(text: Str) -> Bool {
   expected = prose_model.owners_in(text) catch refused {

@@ -50,10 +50,11 @@ These abbreviations are known, in just these spellings:
 | Prefix | Ft Mt St Sta Ste |
 | Suffix | Ave Bros Bt Cie Co Corp Esq Inc Jr Ltd Ph.D Rd Sr |
 
-In a word with hyphens or slashes, the last part counts. A period can only be inside a word in
-`Ph.D` and `M.D`, or after an initial, a title or a prefix and before a hyphen or another initial
-with its period, as in `Lt.-Col.` and `J.P.` An accent counts with its letter, even if it's stored as
-a character of its own.
+In a word with hyphens or slashes, the last part counts, except that two letters around a slash, as
+in `A/S`, have no initial. A period can only be inside a word in `Ph.D` and `M.D`, or after an
+initial, a title or a prefix and before a hyphen or another initial with its period, as in
+`Lt.-Col.` and `J.P.` An accent counts with its letter, even if it's stored as a character of its
+own.
 
 A period at the end of a word is read by the first of these rules that fits:
 
@@ -64,7 +65,8 @@ A period at the end of a word is read by the first of these rules that fits:
    `&`, `and` or `et`.
 3. **After a leading abbreviation,** it's part of the word if any other word comes next:
    `Mrs. J. P. Morgan`. A word is *proper* here unless it's `&`, a title or a prefix, or begins in
-   lower case. The leading abbreviations are:
+   lower case and has no capital. Any word that has a comma after it is proper. The leading
+   abbreviations are:
    - in a name, an initial, though `I`, `V` and `X` only as the first word;
    - in a name, a title or joined initials, unless a proper word is just before;
    - in a name or a place, a prefix, unless a proper word is just before.

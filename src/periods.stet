@@ -6,7 +6,7 @@ pub type Position =
   | first
   | after_title        // as Theo is in Mrs. Theo
   | after_link         // as Mrs is in Mr. and Mrs
-  | after_proper_word  // as St is in Bond St
+  | after_proper_word  // as St is in Bond St, or anything is after a name's comma
 
 // What follows the period.
 pub type Next =

@@ -92,10 +92,12 @@ fn what_follows(rest: Str) -> Next {
   }
 }
 
+// `previous` comes with its period and its comma, if it has them.
 fn position_after(previous: Str?) -> Position {
   word = previous else return :first
+  if word.ends_with(",") { return :after_proper_word }
   if words.kind_of(word.trim_suffix(".")) is :title | :prefix { return :after_title }
-  if word == "&" or words.starts_in_lower_case(word) { :after_link } else { :after_proper_word }
+  if words.is_link(word) { :after_link } else { :after_proper_word }
 }
 
 // Reads an unquoted word, with its period if that's part of it. A period that ends the entry is
@@ -149,6 +151,7 @@ fn read_bare(edit scanner: Scanner, is_in_name: Bool) -> Phrase {
         and spacing.eat_comma(edit ahead)
         and words.extends_name_after_comma(peek_word(ahead)) {
       text.add(", ")
+      word.add(",")
     } else {
       return text
     }

@@ -141,6 +141,7 @@ fn Model.phrase(edit self, is_in_name: Bool) -> Text {
     previous = word.text
     if is_in_name and @is_at_comma_word() {
       text.add(@advance().text)
+      previous = "{word.text},"
     } else if @token().kind is not :bare {
       return text
     }

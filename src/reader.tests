@@ -3,6 +3,7 @@ import ./convention
 import ./drawing
 import ./mistakes { Problem }
 import ./prose_model
+import ./word_model
 import ./words
 
 fn year(number: dates.Year) -> Date { Date { when: :year(number) } }
@@ -193,7 +194,10 @@ test "no gap is hidden after a whole name, however its surname is spelled" {
 }
 
 test "no gap is hidden after a comma and a name's last word, whatever comes before them" {
-  for previous in drawing.sample_words + abbreviations {
+  stems = drawing.sample_words + abbreviations
+
+  // Joined initials such as J.P. are only a word with their last period.
+  for previous in stems.map(stem => "{stem}.") + stems.filter(stem => word_model.is_word(stem)) {
     for ending in convention.after_comma {
       expect misreading("Ann {previous}, {ending}. Bob Ray.", owner_count: 2) is none
     }
@@ -231,7 +235,8 @@ test "drawn text is read and refused just as the model has it" (seed: Int) {
 test "a period is read as the model has it, after each kind of word and between any others" {
   set_time_limit(120s)
   opening = each("", "Ann Lee, ")
-  previous = each("", "Ann ", "J. ", "Mrs. ", "Mrs ", "St. ", "Ann & ", "van ", "Lt.-Col. ")
+  previous =
+    each("", "Ann ", "J. ", "Mrs. ", "Mrs ", "St. ", "Ann & ", "van ", "d'Arcy ", "Lt.-Col. ")
   sequels: List<Text> = [
     "",
     ", Rome.",

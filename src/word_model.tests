@@ -82,20 +82,25 @@ pub type Sequel = comma | semicolon | note | quote | word(Text, Text) | nothing
 pub type Meaning = part_of_word | part_of_word_and_end | gap_or_end | error
 
 // `word` comes without its period, and `previous` is the word before it in the same name or part of
-// a place.
+// a place, with any comma that follows it.
 pub fn meaning_of_period(word: Str, is_in_name: Bool, previous: Text?, next: Sequel) -> Meaning {
   part = last_part(word)
   is_joined = is_initial(part) and word.contains(".")
   is_suffix = convention.suffixes.has(part)
-  is_known = is_initial(part) or is_title_or_prefix(word) or is_suffix
+  around_slash = word.split('/').list()
+  has_initial = is_initial(part)
+    and not (around_slash.size == 2 and around_slash.all(side => is_one_letter(side)))
+  is_known = has_initial or is_title_or_prefix(word) or is_suffix
 
   follows_title = previous is some(earlier) and is_title_or_prefix(earlier.trim_suffix("."))
   follows_proper_word = previous is some(earlier)
     and earlier != "&"
     and not follows_title
-    and not begins_in_lower_case(earlier)
+    and (not begins_in_lower_case(earlier)
+      or earlier.chars.any(c => unicode.is_upper(c))
+      or earlier.ends_with(","))
 
-  is_leading = if is_initial(part) and not is_joined {
+  is_leading = if has_initial and not is_joined {
     is_in_name and (previous is none or part is not "I" | "V" | "X")
   } else if is_joined or convention.titles.has(part) {
     is_in_name and not follows_proper_word

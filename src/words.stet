@@ -56,6 +56,11 @@ pub fn starts_in_lower_case(word: Str) -> Bool {
   word.decode_char(0) is some((c, _)) and unicode.is_lower(c)
 }
 
+// A word such as "of" or "van", which leaves a name unfinished. A surname such as d'Arcy doesn't.
+pub fn is_link(word: Str) -> Bool {
+  word == "&" or (starts_in_lower_case(word) and not word.chars.any(c => unicode.is_upper(c)))
+}
+
 fn is_initial(text: Str) -> Bool {
   is_one_letter(text) and text.chars.any(c => unicode.is_upper(c) or unicode.is_lower(c))
 }
@@ -83,13 +88,18 @@ fn last_letters(word: Str) -> Str {
   unicode.split_suffix_where(word, c => unicode.is_letter(c) or is_accent(c)).1
 }
 
+// As in A/S and c/o, whose last letter isn't an initial.
+fn is_slashed_pair(word: Str) -> Bool {
+  word.cut('/') is (first, some(second)) and is_one_letter(first) and is_one_letter(second)
+}
+
 // `word` comes without its last period.
 pub fn kind_of(word: Str) -> Kind {
   part = last_part(word)
   if suffixes.has(word) or suffixes.has(part) { return :suffix }
   if titles.has(part) { return :title }
   if prefixes.has(part) { return :prefix }
-  if is_initial(part) {
+  if is_initial(part) and not is_slashed_pair(word) {
     if word.has('.') { return :joined_initials }
     return if part is "I" | "V" | "X" { :numeral } else { :initial }
   }

@@ -170,3 +170,8 @@ test "initials and titles still lead after a linking word or a slash" {
   name = each("estate of J.P. Morgan", "sold to Mrs. M.D. Lee", "A. Lee/B. Ray")
   expect name_in("{name}.") == "{name}|."
 }
+
+test "a shortened Dutch patronymic isn't taken for a full word" {
+  name = each("Pieter Jansz. Saenredam.", "Maria Cornelisdr. Bakker.")
+  expect name_in(name) fails Mistake { at: name.find_or_end('.'), problem: :unclear_period }
+}

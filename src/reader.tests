@@ -165,6 +165,17 @@ test "no gap is invented after an initial or an abbreviation, whatever mark it f
   }
 }
 
+test "no gap is invented after a patronymic, whoever the father was" {
+  for father in ["Jan", "Pieter", "Harmen", "Clae", "Corneli", "Adriaen", "Daniël"] {
+    // These are short for -szoon and -sdochter.
+    for ending in ["sz", "szn", "zn", "sdr", "dr"] {
+      for opening in ["Pieter ", "Mr. ", "Ann Lee and ", "Ann Lee, widow of Pieter "] {
+        expect misreading("{opening}{father}{ending}. Soutman.", owner_count: 1) is none
+      }
+    }
+  }
+}
+
 // Entries that are plainly finished, and whose last word has a period of its own.
 fn finished_entries() -> List<Text> {
   others: List<Text> = ["Henry V", "Amartya Sen", "Holford S.A", "Ann, Bond St", "Ann, London W"]

@@ -81,6 +81,7 @@ A period at the end of a word is read by the first of these rules that fits:
    - is a known abbreviation in other capitals (`MRS.`), or one letter of a script without cases;
    - has a lower-case letter, and either is ASCII with none of a, e, i, o, u and y (`Mfg.`), or ends
      in a capital (`d'A.`);
+   - ends in `sz`, `zn` or `dr`, as a shortened Dutch patronymic does (`Pieter Jansz. Saenredam`);
    - has a mark in it, and the letters after the last one wouldn't be a full word in a place
      (`O'C.`, `Minneapolis–St.`), unless it ends in `'s` or `’s`.
 6. **Any other period is an error,** since it could be read in two ways. Quotes settle it.

@@ -59,7 +59,7 @@ pub fn draw_dates(edit rng: Rng) -> List<Text> {
 pub const sample_words: List<Text> = """
   Holford Theo Smith Lee van med & and of J É E\u{301} v I V X J.P J.-P D.C Mrs Geo Lt.-Col St Co Jr
   Ph.D M.D II LLC Mfg MRS co NY d'A d'E\u{301} The\u{301}o Theo's 王 北京 Jean-B Lee/Co A–B Lee-Mfg
-  O'C Lee–St Lee&Co Theo’s d'Arcy A/S Lee/J ? March by c
+  O'C Lee–St Lee&Co Theo’s d'Arcy A/S Lee/J Jansz Janszn Jansdr ? March by c
   """.words()
   .map(word => "{word}")
 

@@ -64,6 +64,7 @@ fn is_spelled_as_abbreviation(text: Str) -> Bool {
   ends_in_capital = without_accents(text).last() is some(c) and unicode.is_upper(c)
   all_known.any(known => known.equals_no_case_ascii(text))
     or is_one_letter(text)
+    or text.last_bytes(2) is "sz" | "zn" | "dr"
     or (has_lower_case and ((text.is_ascii() and not has_vowel) or ends_in_capital))
 }
 

@@ -66,6 +66,7 @@ fn is_initial(text: Str) -> Bool {
 }
 
 const vowels = ascii_set("AEIOUYaeiouy")
+const patronymic_endings: List<Text> = ["sz", "zn", "dr"]  // as in Pieter Jansz. Saenredam
 const part_ends = ascii_set("-./")
 
 // The part of a word that a period after it would abbreviate, such as the Col of Lt.-Col.
@@ -80,6 +81,7 @@ fn looks_abbreviated(part: Str) -> Bool {
     part.char_list().last_where(c => not is_accent(c)) is some(c) and unicode.is_upper(c)
   is_one_letter(part)
     or listed_in_lower_case.has(part.lower_ascii())
+    or patronymic_endings.any(ending => part.ends_with(ending))
     or (has_lower_case and (lacks_vowels or ends_in_capital))
 }
 

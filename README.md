@@ -74,8 +74,9 @@ It exits with 1 for a mistake in the input, 2 for a wrong command or a file that
   the next owner. Classing a word and its neighbors, and acting on the answer, are only tested.
 - The JSON that `parse` prints decodes to the same timelines, doubts about dates included, by the
   strict decoder that `write` uses. That rests on the check below.
-- Two dates are never counted as running backward if either has `c.` or `?`, or if their spans have
-  days that are in order. That the backward ones are refused is only tested.
+- Two dates are never counted as running backward if either has `c.` or `?`, if the first has
+  `before` or `by`, if the second has `after`, or if their spans have days that are in order. That
+  the backward ones are refused is only tested.
 - No result is printed unless the whole conversion has succeeded, and it doesn't succeed if any
   paragraph or file was refused.
 

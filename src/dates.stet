@@ -67,6 +67,11 @@ pub fn runs_backward(acquired: Date?, released: Date?) -> Bool {
     released is some(date) and not date.circa and not date.uncertain
   }
 
+  // Nor is an open end: "by 1950" could be any time earlier, and "after 1940" any time later.
+  claim if result {
+    acquired?.bound is not some(:before | :by) and released?.bound is not some(:after)
+  }
+
   // Nor is a record refused if the owner could have had the work, even for one day.
   claim every got: time.Date {
     every lost: time.Date {

@@ -93,12 +93,14 @@ A period at the end of a word is read by the first of these rules that fits:
 | `Cav. Rossi.` | `"Cav". Rossi.` | `"Cav. Rossi".` |
 | `Ann Lee, Bond St. Gallery.` | `Ann Lee, "Bond St.". Gallery.` | `Ann Lee, "Bond St. Gallery".` |
 
-Spelling can't settle everything, so **two kinds of name must be quoted, though the program can't
-tell if they aren't:**
+Spelling can't settle everything, so **three kinds of name or place must be quoted, though the program
+can't tell if they aren't:**
 - One with an unknown abbreviation that passes for a full word. Write `"Acme Manuf. Company"`, or
   rule 5 reads a gap.
 - One that ends in a leading abbreviation, before a gap. Write `"Madame B.". Ann Lee`, or rule 3
   reads one name.
+- One that ends in any known abbreviation, before a gap and an owner whose name begins with a word
+  that rule 2 joins on. Write `"Lee & Co.". "Ave"`, or rule 2 reads one name.
 
 ## Notes
 A note is any text in parentheses, and can't be empty. Semicolons, periods and quotation marks mean
@@ -152,5 +154,6 @@ space at either end, since prose couldn't keep them.
 | `circa` | `true` for `c.` |
 | `uncertain` | `true` for `?` |
 
-`write` puts each record on one line, with quotes only where they're needed, and dates in one
-spelling. So a timeline always comes back the same, while prose comes back with the same meaning.
+`write` puts each record on one line, and dates in one spelling. It only adds quotes where an entry
+would need them between unquoted names. So a timeline always comes back the same, while prose comes
+back with the same meaning.

@@ -1,14 +1,22 @@
 # Notes
 
 ## Open questions about the spec
-- **Can every abbreviation be recognized?** No: by spelling alone, "Mrs. Theo. Smith" is the same as
-  "Mrs. Jones. Smith". The convention lists the abbreviations that it knows, refuses the periods
-  that it has reason to doubt, and asks for quotes around any other name with a period in it. The
-  only stricter choice is to refuse every gap after an unquoted word, even "Ann Lee. Bob Ray."
+- **Should every gap after an unquoted word be refused?** By spelling alone, "Carl Joh. Hansen" is
+  the same as "Ann Lee. Hansen". So an unlisted abbreviation can still invent a gap with no error,
+  as it does there and in "sold to Cav. Rossi" and "Mass. General Hospital". It also loses its
+  period at the end of a record ("Boston, Mass."). Longer word lists would make that rarer. The only
+  cure is to ask for quotes even in "Ann Lee. Bob Ray."
+- **Should a name with an initial or a title in the middle need quotes?** It doesn't, so "John D.
+  Rockefeller" is one owner, but so are "Madame B. Ann Lee", "Dr. Sen. Bob Ray" and "Government of
+  the U.S. Bob Ray", whose gaps are hidden with no error.
+- **Should single quotation marks be refused?** They count as apostrophes and protect nothing, so
+  `'Lee; Ray'` is two owners.
 - **Should dates that run backward from one owner to the next be refused?** They're accepted, since
   sources disagree, and the order of the text is the record. Only one owner's own dates are compared.
-- **Does "after 1901" leave out 1901 itself?** It's taken not to, so `after 1901 until 1901` is
-  accepted. Only dates whose spans don't overlap can run backward.
+- **Do "after 1901" and "before 1901" leave out 1901 itself?** They're taken not to, so
+  `after 1901 until 1901` and even `after 1901 until before 1901` are accepted. Only dates whose
+  spans don't overlap can run backward.
+- **Does "1901 (?)" make a date uncertain?** No, only `1901?` does. The note is kept as a note.
 - **What does a date on its own mean?** It's taken as when the owner acquired the work.
 - **Does the last period mean a gap?** It's taken as the end of the record, and nothing more.
 

@@ -48,9 +48,10 @@ A period that could be read in two ways is an error. Double quotes protect any n
     $ echo '"Charles I". "Oliver Cromwell", from ca. 1650.' | tmp/main parse | tmp/main write
     "Charles I". Oliver Cromwell, c. 1650.
 
-Two kinds of name need quotes that the program can't ask for, since they look just like other valid
-prose: one with an unlisted abbreviation that passes for a word (`"Acme Manuf. Company"`), and one
-that ends in an initial or a title before a gap (`"Madame B.". Ann Lee`).
+Some names need quotes that the program can't ask for, since they look just like other valid prose.
+Without them, an unlisted abbreviation that passes for a word invents a gap (`"Carl Joh. Hansen"`),
+and a last initial or title hides the gap after it (`"Madame B.". Ann Lee`). CONVENTION.md lists
+these, and one rarer kind.
 
 It exits with 1 for a mistake in the input, 2 for a wrong command or a file that can't be read, and
 3 if the output couldn't be written. It reports one mistake for each faulty paragraph or JSON file.
@@ -89,7 +90,9 @@ It exits with 1 for a mistake in the input, 2 for a wrong command or a file that
   point. The tests compare it with a second, plain reader that's written from that document and
   shares only its types with the program (src/*_model.tests). They use drawn text with slips in it,
   each kind of word between each kind of neighbor, and what `write` writes.
+- That no gap is invented after a listed abbreviation, or hidden after a finished name. These tests
+  don't use the second reader, since it would share a mistake in CONVENTION.md.
 - That its word lists are those in CONVENTION.md, which the tests read them from.
-- That `write` only adds the quotes that are needed, and never has to quote everything.
+- That `write` adds few quotes, and never has to quote everything.
 - Which JSON is refused, that no file crashes it, and that it copes with files of a few megabytes.
-  It holds all of its input and output in memory.
+  It holds all of its input and output in memory, which takes about 20 times the size of the prose.

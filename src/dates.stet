@@ -44,6 +44,16 @@ table Span.end(self) -> Point {
 }
 
 fn Date.is_firm(self) -> Bool { not @circa and not @uncertain }
+fn Date.has_earliest(self) -> Bool { @is_firm() and @bound != :before and @bound != :by }
+fn Date.has_latest(self) -> Bool { @is_firm() and @bound != :after }
+
+pub fn Date.earliest_year(self) -> Int? {
+  if @has_earliest() { @when.start().0 } else { none }
+}
+
+pub fn Date.latest_year(self) -> Int? {
+  if @has_latest() { @when.end().0 } else { none }
+}
 
 // Whether `day` could be the one that's meant by `span`.
 spec fn Span.covers(self, day: time.Date) -> Bool {
@@ -87,7 +97,5 @@ pub fn runs_backward(acquired: Date?, released: Date?) -> Bool {
 
   first = acquired else return false
   last = released else return false
-  has_earliest = first.is_firm() and first.bound != :before and first.bound != :by
-  has_latest = last.is_firm() and last.bound != :after
-  has_earliest and has_latest and last.when.end() < first.when.start()
+  first.has_earliest() and last.has_latest() and last.when.end() < first.when.start()
 }

@@ -28,3 +28,23 @@ test "a date in JSON says how precise and how sure it is" {
   expect json.encode(Date { ..day("1901-03-05"), bound: :by, circa: true, uncertain: true })
     == `{"when":{"day":"1901-03-05"},"bound":"by","circa":true,"uncertain":true}`
 }
+
+fn years_of(date: Date) -> (Int?, Int?) { (date.earliest_year(), date.latest_year()) }
+
+test "a date gives the years at the ends of its span" {
+  expect years_of(year(1901)) == (1901, 1901)
+  expect years_of(day("1901-12-31")) == (1901, 1901)
+  expect years_of(Date { when: :decade(1920) }) == (1920, 1929)
+  expect years_of(Date { when: :century(19) }) == (1800, 1900)
+  expect years_of(Date { when: :century(1) }) == (0, 100)
+}
+
+test "a bound leaves one year unknown, and a doubt both" {
+  decade = Date { when: :decade(1920) }
+  expect years_of(Date { ..decade, bound: each(:by, :before) }) == (none, 1929)
+  expect years_of(Date { ..decade, bound: :after }) == (1920, none)
+
+  bounded = Date { ..decade, bound: each(none, :by, :before, :after) }
+  expect years_of(Date { ..bounded, circa: true }) == (none, none)
+  expect years_of(Date { ..bounded, uncertain: true }) == (none, none)
+}

@@ -1,0 +1,119 @@
+// Finds when a work changed hands, or is unaccounted for.
+import ./dates { Date }
+import ./timelines { Owner, Then, Timeline }
+import ./wording { Phrase }
+
+// The years within which something happened, both included. Either may be unknown.
+pub data Years { earliest: Int? = none, latest: Int? = none }
+
+// Each name is also the word that's printed.
+pub type Kind = start | transfer | gap | doubt | end
+
+// `owner` and `next` are positions in the timeline.
+pub data Finding { kind: Kind, years: Years = Years {}, owner: Size? = none, next: Size? = none }
+
+const doubt_words: List<Text> = ["?", "possibly", "probably"]
+
+fn is_in_doubt(owner: Owner) -> Bool {
+  name = owner.name.lower_ascii()
+  doubt_words.any(word => name.contains(word))
+    or has_doubt_note(owner.name_notes)
+    or has_doubt_note(owner.place_notes)
+    or has_doubt_note(owner.notes)
+}
+
+fn has_doubt_note(notes: [Phrase]) -> Bool {
+  notes.any(note => doubt_words.any(word => note.equals_no_case_ascii(word)))
+}
+
+// All that matters here about an owner. It's worked out once, since a name can be very long.
+data Tenure {
+  acquired: Years,
+  released: Years,
+  is_in_doubt: Bool,
+  is_artist: Bool,
+  has_parting_date: Bool,
+  then: Then,
+}
+
+fn years_of(date: Date?) -> Years {
+  known = date else return Years {}
+  Years { earliest: known.earliest_year(), latest: known.latest_year() }
+}
+
+fn tenure_of(owner: Owner) -> Tenure {
+  is_doubted = is_in_doubt(owner)
+  Tenure {
+    acquired: if is_doubted { Years {} } else { years_of(owner.acquired) },
+    released: if is_doubted { Years {} } else { years_of(owner.released) },
+    is_in_doubt: is_doubted,
+    is_artist: owner.name.equals_no_case_ascii("the artist"),
+    has_parting_date: owner.released is not none,
+    then: owner.then,
+  }
+}
+
+fn later(a: Int?, b: Int?) -> Int? { max(a else return b, b else return a) }
+fn earlier(a: Int?, b: Int?) -> Int? { min(a else return b, b else return a) }
+
+// Returns the years of a moment that's within both.
+fn Years.overlap(self, other: Years) -> Years {
+  Years { earliest: later(@earliest, other.earliest), latest: earlier(@latest, other.latest) }
+}
+
+// The owner parted with the work no earlier than this, and acquired it no later than `latest`.
+fn Tenure.earliest(self) -> Int? { later(@acquired.earliest, @released.earliest) }
+fn Tenure.latest(self) -> Int? { earlier(@acquired.latest, @released.latest) }
+
+// Returns the years of the boundary before each owner, and of the one after the last. They are the
+// greatest earliest year of the owners before it, and the smallest latest year of those after it.
+fn boundaries_of(tenures: [Tenure]) -> List<Years> {
+  var boundaries = List.filled(tenures.size + 1, Years {})
+  for at, tenure in tenures {
+    boundaries[at + 1].earliest = later(boundaries[at].earliest, tenure.earliest())
+  }
+
+  for at, tenure in reverse tenures {
+    boundaries[at].latest = earlier(tenure.latest(), boundaries[at + 1].latest)
+  }
+
+  boundaries
+}
+
+// Returns what followed the owner at `at`, unless that owner still has the work.
+fn finding_after(tenures: [Tenure], boundaries: [Years], at: Size) -> Finding? {
+  tenure = tenures[at]
+  years = boundaries[at + 1]
+  match tenure.then {
+    :direct => {
+      moment = years.overlap(tenure.released).overlap(tenures[at + 1].acquired)
+      Finding { kind: :transfer, years: moment, owner: at, next: at + 1 }
+    }
+    :possible_gap => Finding { kind: :gap, years, owner: at, next: at + 1 }
+    :end => if tenure.has_parting_date { Finding { kind: :end, years, owner: at } } else { none }
+  }
+}
+
+// Returns the findings of all time, in the record's order.
+fn all_findings(tenures: [Tenure], boundaries: [Years]) -> List<Finding> {
+  var findings = List<Finding>()
+  if not tenures[0].is_artist {
+    findings.push(Finding { kind: :start, years: boundaries[0], next: 0 })
+  }
+
+  for at, tenure in tenures {
+    if tenure.is_in_doubt {
+      years = Years { earliest: boundaries[at].earliest, latest: boundaries[at + 1].latest }
+      findings.push(Finding { kind: :doubt, years, owner: at })
+    }
+
+    if finding_after(tenures, boundaries, at) is some(finding) { findings.push(finding) }
+  }
+
+  findings
+}
+
+pub fn screen(timeline: Timeline) -> List<Finding> {
+  tenures = timeline.owners.map(owner => tenure_of(owner))
+  all_findings(tenures, boundaries_of(tenures))
+}

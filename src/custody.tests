@@ -1,0 +1,64 @@
+import ./reader
+
+fn number_text(number: Int?) -> Text { number.map(known => "{known}") else "" }
+
+// Returns each finding as "kind earliest-latest owner>next".
+fn described(findings: [Finding]) -> List<Text> {
+  findings.map(finding => {
+    years = "{number_text(finding.years.earliest)}-{number_text(finding.years.latest)}"
+    "{finding.kind.name} {years} {number_text(finding.owner)}>{number_text(finding.next)}"
+  })
+}
+
+fn findings_in(paragraph: Str) -> List<Text> { described(screen(reader.read_paragraph(paragraph))) }
+
+test "findings come in the record's order, and take their years from any date around them" {
+  expect findings_in("Ann Lee, after 1900; Bob Ray. Cy Dow?, 1700; Di Fox, by 1950 until 1960s.")
+    == [
+      "start -1950 >0",
+      "transfer 1900-1950 0>1",
+      "gap 1900-1950 1>2",
+      "doubt 1900-1950 2>",
+      "transfer 1900-1950 2>3",
+      "end 1960- 3>",
+    ]
+}
+
+test "a transfer is within the dates on both of its sides, and a gap runs between them" {
+  expect findings_in("The artist, until 1930s; Bob Ray, 20th century.")
+    == ["transfer 1930-1939 0>1"]
+  expect findings_in("The artist, until 20th century; Bob Ray, 1930s.")
+    == ["transfer 1930-1939 0>1"]
+  expect findings_in("The artist, until 1930s. Bob Ray, 20th century.") == ["gap 1930-2000 0>1"]
+  expect findings_in("The artist, until 20th century. Bob Ray, 1930s.") == ["gap 1900-1939 0>1"]
+}
+
+test "only a first owner who's just the artist has always had the work" {
+  expect findings_in(each("the artist.", `"THE ARTIST", Paris, 1950 (gift).`)).is_empty()
+  expect findings_in(each("the artist's widow.", "artist.")) == ["start - >0"]
+  expect findings_in("Ann Lee; the artist.") == ["start - >0", "transfer - 0>1"]
+  expect findings_in("the artist (?).") == ["doubt - 0>"]
+}
+
+test "a parting date ends the record, even if it gives no years" {
+  expect findings_in("the artist, until {each("c. 1950", "1950?", "by 1950")}.") == ["end - 0>"]
+  expect findings_in("the artist, until 1950 (?).") == ["doubt - 0>", "end - 0>"]
+}
+
+test "a name that contains a word of doubt, or a note that's just one, puts the owner in doubt" {
+  word = each("?", "possibly", "PROBABLY")
+  entry = each(
+    "Ann {word} Lee, 1901",
+    "\"Lee,{word}\", 1901",
+    "Ann (a) ({word}), Rome, 1901",
+    "Ann, Rome ( {word} ), 1901",
+    "Ann, 1901 (a) ({word})",
+  )
+  expect findings_in("{entry}.") == ["start - >0", "doubt - 0>"]
+}
+
+test "other wording puts nobody in doubt" {
+  entry =
+    each("Perhaps Ann", "Ann, Rome?", "Ann, probably Rome", "Ann (probably a gift)", "Ann (??)")
+  expect findings_in("{entry}, 1901.") == ["start -1901 >0"]
+}

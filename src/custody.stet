@@ -1,13 +1,16 @@
 // Finds when a work changed hands, or is unaccounted for.
-import ./dates { Date }
+import ./dates { Date, Year }
 import ./timelines { Owner, Then, Timeline }
 import ./wording { Phrase }
+
+// The years to screen, both included.
+pub data YearSpan { from: Year, to: Year } where from <= to, "FROM can't be later than TO"
 
 // The years within which something happened, both included. Either may be unknown.
 pub data Years { earliest: Int? = none, latest: Int? = none }
 
 // Each name is also the word that's printed.
-pub type Kind = start | transfer | gap | doubt | end
+pub type Kind = start | transfer | gap | doubt | end | clear
 
 // `owner` and `next` are positions in the timeline.
 pub data Finding { kind: Kind, years: Years = Years {}, owner: Size? = none, next: Size? = none }
@@ -113,7 +116,33 @@ fn all_findings(tenures: [Tenure], boundaries: [Years]) -> List<Finding> {
   findings
 }
 
-pub fn screen(timeline: Timeline) -> List<Finding> {
+fn Finding.is_before(self, span: YearSpan) -> Bool {
+  @years.latest is some(year) and year < span.from
+}
+
+fn Finding.is_after(self, span: YearSpan) -> Bool {
+  @years.earliest is some(year) and year > span.to
+}
+
+// Returns the first owner who can't have parted with the work until after the span. The last owner
+// is the only one left if there's no other.
+fn first_to_outlast(tenures: [Tenure], boundaries: [Years], span: YearSpan) -> Size {
+  for at in 0..tenures.size - 1 {
+    if finding_after(tenures, boundaries, at) is some(finding) and finding.is_after(span) {
+      return at
+    }
+  }
+
+  tenures.size - 1
+}
+
+// Returns the findings that could fall in the span, or else a `clear` one.
+pub fn screen(timeline: Timeline, span: YearSpan) -> List<Finding> {
   tenures = timeline.owners.map(owner => tenure_of(owner))
-  all_findings(tenures, boundaries_of(tenures))
+  boundaries = boundaries_of(tenures)
+  findings = all_findings(tenures, boundaries)
+    .filter(finding => not finding.is_before(span) and not finding.is_after(span))
+  if not findings.is_empty() { return findings }
+
+  [Finding { kind: :clear, owner: first_to_outlast(tenures, boundaries, span) }]
 }

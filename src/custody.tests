@@ -10,7 +10,9 @@ fn described(findings: [Finding]) -> List<Text> {
   })
 }
 
-fn findings_in(paragraph: Str) -> List<Text> { described(screen(reader.read_paragraph(paragraph))) }
+fn findings_in(paragraph: Str, from: Year = 100, to: Year = 9999) -> List<Text> {
+  described(screen(reader.read_paragraph(paragraph), YearSpan { from, to }))
+}
 
 test "findings come in the record's order, and take their years from any date around them" {
   expect findings_in("Ann Lee, after 1900; Bob Ray. Cy Dow?, 1700; Di Fox, by 1950 until 1960s.")
@@ -34,7 +36,7 @@ test "a transfer is within the dates on both of its sides, and a gap runs betwee
 }
 
 test "only a first owner who's just the artist has always had the work" {
-  expect findings_in(each("the artist.", `"THE ARTIST", Paris, 1950 (gift).`)).is_empty()
+  expect findings_in(each("the artist.", `"THE ARTIST", Paris, 1950 (gift).`)) == ["clear - 0>"]
   expect findings_in(each("the artist's widow.", "artist.")) == ["start - >0"]
   expect findings_in("Ann Lee; the artist.") == ["start - >0", "transfer - 0>1"]
   expect findings_in("the artist (?).") == ["doubt - 0>"]
@@ -61,4 +63,19 @@ test "other wording puts nobody in doubt" {
   entry =
     each("Perhaps Ann", "Ann, Rome?", "Ann, probably Rome", "Ann (probably a gift)", "Ann (??)")
   expect findings_in("{entry}, 1901.") == ["start -1901 >0"]
+}
+
+test "a finding is kept if it touches either end of the span" {
+  paragraph = "the artist, until 1930. Bob Ray, 1940."
+  expect findings_in(paragraph, 1920, 1929) == ["clear - 0>"]
+  expect findings_in(paragraph, 1920, 1930) == ["gap 1930-1940 0>1"]
+  expect findings_in(paragraph, 1935, 1935) == ["gap 1930-1940 0>1"]
+  expect findings_in(paragraph, 1940, 1950) == ["gap 1930-1940 0>1"]
+  expect findings_in(paragraph, 1941, 1950) == ["clear - 1>"]
+}
+
+test "a clear record names the owner who had the work throughout" {
+  paragraph = "Ann Lee, 1900; Bob Ray?; Cy Dow, 1920; Di Fox, 1920-1930. Ed Gray, 1930-1950."
+  expect findings_in(paragraph, 1921, 1929) == ["clear - 3>"]
+  expect findings_in(paragraph, 1931, 1949) == ["clear - 4>"]
 }

@@ -10,7 +10,7 @@ pub data YearSpan { from: Year, to: Year } where from <= to, "FROM can't be late
 pub data Years { earliest: Int? = none, latest: Int? = none }
 
 // Each name is also the word that's printed.
-pub type Kind = start | transfer | gap | doubt | end | clear
+pub type Kind = start | transfer | gap | doubt | end | clear | conflict
 
 // `owner` and `next` are positions in the timeline.
 pub data Finding { kind: Kind, years: Years = Years {}, owner: Size? = none, next: Size? = none }
@@ -83,6 +83,30 @@ fn boundaries_of(tenures: [Tenure]) -> List<Years> {
   boundaries
 }
 
+fn is_later(a: Int?, b: Int?) -> Bool { a is some(first) and b is some(second) and first > second }
+
+// Whether the owner at `next` has a date that can't be put in order with one of the owner at `at`.
+fn are_at_odds(tenures: [Tenure], at: Size, next: Size) -> Bool {
+  is_one_moment = next == at + 1 and tenures[at].then == :direct
+  is_later(tenures[at].earliest(), tenures[next].latest())
+    or (is_one_moment and is_later(tenures[next].acquired.earliest, tenures[at].released.latest))
+}
+
+// One owner's own dates are always in order, since a timeline can't hold any others.
+fn find_conflict(tenures: [Tenure], boundaries: [Years]) -> Finding? {
+  for next in 1..tenures.size {
+    // The boundary stands for all of the earlier owners, so they're only searched once.
+    if is_later(boundaries[next].earliest, tenures[next].latest())
+        or are_at_odds(tenures, next - 1, next) {
+      for at in reverse 0..next {
+        if are_at_odds(tenures, at, next) { return Finding { kind: :conflict, owner: at, next } }
+      }
+    }
+  }
+
+  none
+}
+
 // Returns what followed the owner at `at`, unless that owner still has the work.
 fn finding_after(tenures: [Tenure], boundaries: [Years], at: Size) -> Finding? {
   tenure = tenures[at]
@@ -136,10 +160,12 @@ fn first_to_outlast(tenures: [Tenure], boundaries: [Years], span: YearSpan) -> S
   tenures.size - 1
 }
 
-// Returns the findings that could fall in the span, or else a `clear` one.
+// Returns a `conflict`, or the findings that could fall in the span, or else one that's `clear`.
 pub fn screen(timeline: Timeline, span: YearSpan) -> List<Finding> {
   tenures = timeline.owners.map(owner => tenure_of(owner))
   boundaries = boundaries_of(tenures)
+  if find_conflict(tenures, boundaries) is some(conflict) { return [conflict] }
+
   findings = all_findings(tenures, boundaries)
     .filter(finding => not finding.is_before(span) and not finding.is_after(span))
   if not findings.is_empty() { return findings }

@@ -79,3 +79,29 @@ test "a clear record names the owner who had the work throughout" {
   expect findings_in(paragraph, 1921, 1929) == ["clear - 3>"]
   expect findings_in(paragraph, 1931, 1949) == ["clear - 4>"]
 }
+
+test "a conflict names the first owner at odds with an earlier one, and the nearest of those" {
+  (from, to) = each((100, 100), (1933, 1945), (9999, 9999))
+  expect findings_in(
+    "Ann Lee, 1990; Bob Ray, 1990s. Cy Dow, by 1995; Di Fox, until 1980; Ed Gray, 1700.",
+    from,
+    to,
+  ) == ["conflict - 1>3"]
+  expect findings_in("Ann Lee, 1990; Bob Ray, 20th century; Cy Dow, 1980.", from, to)
+    == ["conflict - 0>2"]
+}
+
+test "the two sides of a semicolon have to meet, but those of a gap only have to be in order" {
+  expect findings_in("the artist, until 1950; Bob Ray, {each(1949, 1951)}.") == ["conflict - 0>1"]
+  expect findings_in("the artist, until 1950. Bob Ray, 1949.") == ["conflict - 0>1"]
+  expect findings_in("the artist, until 1950. Bob Ray, 1951.") == ["gap 1950-1951 0>1"]
+  expect findings_in("the artist, until before 1950; Bob Ray, after 1950.")
+    == ["transfer 1950-1950 0>1"]
+}
+
+test "dates that give no years are at odds with nothing" {
+  expect findings_in("the artist, until {each("c. 1990", "1990?")}; Bob Ray, 1920.")
+    == ["transfer 1920-1920 0>1"]
+  expect findings_in("the artist, until 1990 (?); Bob Ray, 1920.")
+    == ["doubt -1920 0>", "transfer 1920-1920 0>1"]
+}

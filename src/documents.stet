@@ -5,21 +5,30 @@ import ./timelines { Timeline }
 
 pub type Format = prose | json
 
+// `source` is the file's name, and for prose also a colon and the line where the paragraph begins.
+pub data Record { source: Text, timeline: Timeline }
+
 // Each message is ready to print.
 pub data Refusal { messages: List<Text> }
 
 data Mistakes { found: List<Diagnostic> }
 
+data Paragraph { line: Int, start: Size, end: Size }
+
 // Returns where each paragraph starts and ends, without the white space around it.
-fn find_paragraphs(text: Str) -> List<(Size, Size)> {
-  var paragraphs = List<(Size, Size)>(), line_start = 0, is_in_paragraph = false
+fn find_paragraphs(text: Str) -> List<Paragraph> {
+  var paragraphs = List<Paragraph>(), line_number = 0, line_start = 0, is_in_paragraph = false
   for line in text.split('\n') {
+    line_number += 1
     has_line_feed = line_start + line.size < text.size
     size = if has_line_feed { line.trim_suffix("\r").size } else { line.size }
     is_blank = line[..size].bytes.all(byte => byte is ' ' | '\t')
     if not is_blank {
-      if not is_in_paragraph { paragraphs.push((line_start, line_start)) }
-      paragraphs[paragraphs.size - 1].1 = line_start + size
+      if not is_in_paragraph {
+        paragraphs.push(Paragraph { line: line_number, start: line_start, end: line_start })
+      }
+
+      paragraphs[paragraphs.size - 1].end = line_start + size
     }
 
     is_in_paragraph = not is_blank
@@ -30,29 +39,34 @@ fn find_paragraphs(text: Str) -> List<(Size, Size)> {
 }
 
 // After a mistake, the rest of its paragraph would be guesswork, but the next one can be read.
-fn read_prose(text: Str) -> List<Timeline> {
+fn read_prose(file_name: Str, text: Str) -> List<Record> {
   // No faulty paragraph is passed over.
   claim if succeeds { reader.read_paragraph never failed }
 
-  var all = List<Timeline>(), found = List<Diagnostic>()
-  for (start, end) in find_paragraphs(text) {
+  var all = List<Record>(), found = List<Diagnostic>()
+  for paragraph in find_paragraphs(text) {
+    Paragraph { line, start, end } = paragraph
     timeline = reader.read_paragraph(text[start..end]) catch mistake {
       found.push(Diagnostic { at: start + mistake.at, message: mistake.problem.message })
       continue
     }
 
-    all.push(timeline)
+    all.push(Record { source: "{file_name}:{line}", timeline })
   }
 
   if not found.is_empty() { fail Mistakes { found } }
   all
 }
 
-fn read_json(text: Str) -> List<Timeline> {
-  timelines.from_json(text) catch e {
+fn read_json(file_name: Str, text: Str) -> List<Record> {
+  decoded = timelines.from_json(text) catch e {
     // An error that has no offset is about the text as a whole.
     fail Mistakes { found: [Diagnostic { at: e.offset else 0, message: "{e}" }] }
   }
+
+  var all = List<Record>()
+  for timeline in take decoded { all.push(Record { source: file_name, timeline }) }
+  all
 }
 
 fn valid_utf8_size(bytes: [u8]) -> Size {
@@ -61,7 +75,7 @@ fn valid_utf8_size(bytes: [u8]) -> Size {
   at
 }
 
-pub fn read(format: Format, file_name: Str, file: [u8]) -> List<Timeline> {
+pub fn read(format: Format, file_name: Str, file: [u8]) -> List<Record> {
   claim if succeeds { read_prose never failed and read_json never failed }
 
   bytes = file.strip_prefix("\u{feff}") else file
@@ -71,9 +85,16 @@ pub fn read(format: Format, file_name: Str, file: [u8]) -> List<Timeline> {
   }
 
   match format {
-    :prose => read_prose(text)
-    :json => read_json(text)
+    :prose => read_prose(file_name, text)
+    :json => read_json(file_name, text)
   } catch mistakes {
     fail Refusal { messages: diagnostics.render(file_name, text, mistakes.found) }
   }
+}
+
+// Moves the timelines out, since a copy of them would take as much memory again.
+pub fn timelines_of(take records: List<Record>) -> List<Timeline> {
+  var all = List<Timeline>()
+  for record in take records { all.push(take record.timeline) }
+  all
 }

@@ -1,7 +1,7 @@
 import ./prose_model
 
 fn names_in(prose: Str) -> List<List<Text>> {
-  read(:prose, "f", prose).map(timeline => timeline.owners.map(owner => "{owner.name}"))
+  read(:prose, "f", prose).map(record => record.timeline.owners.map(owner => "{owner.name}"))
 }
 
 // Returns the first line of each message.
@@ -55,7 +55,8 @@ test "no record is lost or joined to another, and no mistake is misplaced" (
   has_crlf: Bool,
   has_mark: Bool,
 ) {
-  var paragraphs = List<Text>(), spots = List<Text>(), is_open = false, is_faulty = false
+  var paragraphs = List<Text>(), sources = List<Text>(), spots = List<Text>()
+  var is_open = false, is_faulty = false
   for index, line in lines {
     if line is :empty | :spaces {
       is_open = false
@@ -63,7 +64,11 @@ test "no record is lost or joined to another, and no mistake is misplaced" (
       continue
     }
 
-    if not is_open { paragraphs.push("") }
+    if not is_open {
+      paragraphs.push("")
+      sources.push("f:{index + 1}")
+    }
+
     is_open = true
     paragraphs[paragraphs.size - 1].add(" {line.text}")
     if line.mistake is some(column) and not is_faulty {
@@ -76,7 +81,9 @@ test "no record is lost or joined to another, and no mistake is misplaced" (
     + lines.map(line => line.text).join(if has_crlf { "\r\n" } else { "\n" })
   expect complaints(:prose, file).map(message => "{message.cut(' ').0}") == spots
   if spots.is_empty() {
-    expect read(:prose, "f", file)
+    records = read(:prose, "f", file)
+    expect records.map(record => record.source) == sources
+    expect timelines_of(records)
       == paragraphs.map(paragraph => Timeline { owners: prose_model.owners_in(paragraph) })
   }
 }

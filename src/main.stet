@@ -1,8 +1,8 @@
 // The provenance command. This is the only module that reads or prints anything.
 import cli
 import io
-import ./documents { Format, Refusal }
-import ./timelines { Timeline }
+import ./documents { Format, Record, Refusal }
+import ./timelines
 import ./writer
 
 // Turns prose histories of an artwork's ownership into timelines, and back. In the prose, a
@@ -24,12 +24,12 @@ const exit_output_lost: u8 = 3
 const stdin_name = "<stdin>"
 
 // Goes through every file even after a mistake, so that one run reports them all.
-fn read_timelines(format: Format, files: [cli.FileOrDash]) -> List<Timeline> {
+fn read_records(format: Format, files: [cli.FileOrDash]) -> List<Record> {
   claim if succeeds { documents.read never failed }
 
   if files.is_empty() { return documents.read(format, stdin_name, io.read_stdin()) }
 
-  var all = List<Timeline>(), messages = List<Text>()
+  var all = List<Record>(), messages = List<Text>()
   for file in files {
     name = if file.path() is none { stdin_name } else { file.text() }
     bytes = io.reader_or_stdin(file.path()).read_all()
@@ -48,9 +48,9 @@ fn convert(command: Command) -> Text {
   claim if succeeds { documents.read never failed }
 
   match command {
-    :parse(files) => timelines.to_json(read_timelines(:prose, files))
-    :write(files) => read_timelines(:json, files)
-      .map(timeline => writer.write_paragraph(timeline) + "\n")
+    :parse(files) => timelines.to_json(documents.timelines_of(read_records(:prose, files)))
+    :write(files) => read_records(:json, files)
+      .map(record => writer.write_paragraph(record.timeline) + "\n")
       .join("\n")
   }
 }

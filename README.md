@@ -3,12 +3,14 @@
 A command that turns prose histories of an artwork's ownership into JSON timelines, and back. In the
 prose, a semicolon means that the work passed directly to the next owner, and a period means that
 there may be a gap. [CONVENTION.md](CONVENTION.md) specifies the prose and the timelines in full.
+It can also list the works that changed hands, or are unaccounted for, in a span of years.
 
 ## Running it
 Build it with `stet build`, which writes tmp/main.
 
-    tmp/main parse [FILE...]    # prose to timelines
-    tmp/main write [FILE...]    # timelines to prose
+    tmp/main parse [FILE...]              # prose to timelines
+    tmp/main write [FILE...]              # timelines to prose
+    tmp/main custody FROM TO [FILE...]    # prose to a table of findings in those years
 
 With no file, or with `-`, it reads standard input. Blank lines separate records.
 
@@ -55,6 +57,43 @@ these, and one rarer kind.
 
 It exits with 1 for a mistake in the input, 2 for a wrong command or a file that can't be read, and
 3 if the output couldn't be written. It reports one mistake for each faulty paragraph or JSON file.
+
+## Screening custody
+`custody` reads prose and reports mistakes just as `parse` does, and findings don't change its exit
+code. FROM and TO are years from 100 to 9999, both included, and FROM can't be later than TO. It
+prints a header and then a row for each finding, with tabs between the fields.
+
+    $ echo 'Ann Lee, 1901; Bob Ray, 1925-1936. Cy Dow, by 1950.' | tmp/main custody 1933 1945
+    record     finding  earliest  latest  owner    next
+    <stdin>:1  gap      1936      1950    Bob Ray  Cy Dow
+
+`record` is the file and the line where the paragraph begins. What's unknown or doesn't apply is
+empty.
+
+| Finding | Covers | owner | next |
+|-|-|-|-|
+| `start` | All time until the first owner acquired the work, unless that's just `the artist` | | The first owner |
+| `transfer` | The moment of a semicolon | The one before | The one after |
+| `gap` | A period between owners, from parting to acquiring | The one before | The one after |
+| `doubt` | The time that an owner in doubt had the work | That owner | |
+| `end` | All time after the last owner parted with it, if there's a parting date of any kind | That owner | |
+| `clear` | The whole span, if there's nothing else to print | Whoever had the work | |
+| `conflict` | The whole record, if no choice of years puts its dates in order. It gets no other row, whatever the span. | The nearest earlier owner at odds with `next` | The first owner with a date at odds with an earlier owner's |
+
+- **Dates** count in whole years. Each gives an earliest and a latest year, so the 19th century
+  gives 1800 and 1900. With `by` or `before` it gives only the latest, with `after` only the
+  earliest, and with `c.` or `?` neither.
+- **A finding's years** come from all of the record's dates. They happen in the order written, and
+  the parting and acquiring around a semicolon are one moment. `earliest` is the greatest earliest
+  year at or before the finding's beginning, and `latest` is the smallest latest year at or after
+  its finish. A finding is printed unless its earliest is after TO or its latest is before FROM.
+- **An owner is in doubt** if the name, quoted or not, contains `?`, `possibly` or `probably`, or if
+  any note in the entry is just one of those. That owner's dates give no years. Capitals don't
+  matter, here or in `the artist`.
+
+**Other wording isn't interpreted.** "Perhaps Ann Lee", "Unknown owner", "(probably a gift)" and
+"(confiscated in 1938)" raise no doubt and give no years, so a record that has them can be `clear`.
+So can one whose gap is hidden by a name that needed quotes, as described above.
 
 ## How sure it is
 **Proved**

@@ -4,7 +4,7 @@ import ./timelines { Owner, Then, Timeline }
 import ./wording { Phrase }
 
 // The years to screen, both included.
-pub data YearSpan { from: Year, to: Year } where from <= to, "FROM can't be later than TO"
+pub data YearSpan { from: Year, to: Year } where from <= to
 
 // The years within which something happened, both included. Either may be unknown.
 pub data Years { earliest: Int? = none, latest: Int? = none }

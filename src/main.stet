@@ -1,6 +1,9 @@
 // The provenance command. This is the only module that reads or prints anything.
 import cli
 import io
+import ./custody { YearSpan }
+import ./custody_rows
+import ./dates { Year }
 import ./documents { Format, Record, Refusal }
 import ./timelines
 import ./writer
@@ -14,8 +17,29 @@ data Options { command: Command }
 type Command =
   | parse(files: List<cli.FileOrDash>)  // read paragraphs of prose, and print timelines as JSON
   | write(files: List<cli.FileOrDash>)  // read timelines as JSON, and print paragraphs of prose
+  | custody(Screening)  // read prose, and list transfers, gaps and doubts from FROM to TO
+
+data Screening { from: YearOperand, to: YearOperand, files: List<cli.FileOrDash> }
+  where from.year <= to.year, "FROM can't be later than TO"
 
 Options is cli.Cli { command as "COMMAND" }
+Screening is cli.Cli { from as "FROM", to as "TO", files as "FILE" }
+
+// A year as prose writes it. A plain number would also take "+1933" and "0933".
+data YearOperand { year: Year }
+
+YearOperand is Shown {
+  fn text(self) -> Text { "{@year}" }
+}
+
+YearOperand is FromText {
+  misfit = "must be a year from 100 to 9999"
+
+  fn read(text: Str) -> YearOperand? {
+    year = try Year.of(try text.to_int())
+    if text == "{year}" { YearOperand { year } } else { none }
+  }
+}
 
 const exit_mistake: u8 = 1
 const exit_unreadable: u8 = 2
@@ -52,6 +76,10 @@ fn convert(command: Command) -> Text {
     :write(files) => read_records(:json, files)
       .map(record => writer.write_paragraph(record.timeline) + "\n")
       .join("\n")
+    :custody(screening) => {
+      span = YearSpan { from: screening.from.year, to: screening.to.year }
+      custody_rows.table_of(read_records(:prose, screening.files), span)
+    }
   }
 }
 

@@ -88,3 +88,204 @@ test "a missing file or a wrong command exits with 2" with scenarios {
     expect run_command("--help").stdout.contains("usage")
   })
 }
+
+const custody_header = "record\tfinding\tearliest\tlatest\towner\tnext\n"
+
+// Returns what `custody` prints for these rows, which have bars in place of tabs.
+fn custody_result(rows: Str) -> CommandResult {
+  CommandResult { stdout: custody_header + rows.replace("|", "\t") }
+}
+
+test "custody finds a gap, a transfer, a clear record and a start" with scenarios {
+  file = """
+    Ann Lee, Paris, 1901; Bob Ray, Vienna, 1925-1936. Cy Dow, Zurich, by 1950; City Museum, 1962.
+
+    Ann Lee, Paris, 1901; Bob Ray, Vienna, 1925; Cy Dow, Berlin, 5 March 1938; City Museum, 1962.
+
+    Ann Lee, Paris, 1850. Bob Ray, Boston, 1925; City Museum, 1962.
+
+    Cy Dow, New York, 1951; City Museum, 1962.
+
+    """
+
+  rows = """
+    works.txt:1|gap|1936|1950|Bob Ray|Cy Dow
+    works.txt:3|transfer|1938|1938|Bob Ray|Cy Dow
+    works.txt:5|clear|||Bob Ray|
+    works.txt:7|start||1951||Cy Dow
+
+    """
+
+  with_tool(() => {
+    scenarios.write_file("works.txt", file)
+    expect run_command("custody 1933 1945 works.txt") == custody_result(rows)
+  })
+}
+
+test "custody takes years from vague dates" with scenarios {
+  input = """
+    Ann Lee, 19th century; Bob Ray, c. 1910; Cy Dow; City Museum, 1950s.
+
+    Ann Lee, by 1900 until after 1940. Bob Ray, 1950?.
+
+    Ann Lee, 1890; Bob Ray, c. 1900. Cy Dow, before 1932.
+
+    Ann Lee, 1890-1930s; Bob Ray, after 1935.
+
+    """
+
+  rows = """
+    <stdin>:1|transfer|1800|1959|Ann Lee|Bob Ray
+    <stdin>:1|transfer|1800|1959|Bob Ray|Cy Dow
+    <stdin>:3|gap|1940||Ann Lee|Bob Ray
+    <stdin>:5|clear|||Cy Dow|
+    <stdin>:7|transfer|1935|1939|Ann Lee|Bob Ray
+
+    """
+
+  with_tool(() => {
+    expect run_command("custody 1933 1945", input: input) == custody_result(rows)
+  })
+}
+
+test "custody gives no years to an owner in doubt" with scenarios {
+  input = """
+    Ann Lee, 1900-1920; Possibly Bob Ray, 1920-1950; City Museum, 1950.
+
+    Ann Lee, 1900; Bob Ray, 1920 (?); City Museum, 1950.
+
+    Ann Lee, Paris?, 1920 (probably a gift); City Museum, 1950.
+
+    Ann Lee (Probably), 1990; Bob Ray, 1920.
+
+    """
+
+  rows = """
+    <stdin>:1|doubt|1920|1950|Possibly Bob Ray|
+    <stdin>:3|transfer|1900|1950|Ann Lee|Bob Ray
+    <stdin>:3|doubt|1900|1950|Bob Ray|
+    <stdin>:5|clear|||Ann Lee|
+    <stdin>:7|clear|||Bob Ray|
+
+    """
+
+  with_tool(() => {
+    expect run_command("custody 1933 1945", input: input) == custody_result(rows)
+  })
+}
+
+test "custody reports conflicts, in whole years" with scenarios {
+  input = """
+    Ann Lee, 1901-1950; Bob Ray, 1960.
+
+    Ann Lee, 1750; Bob Ray, 1760. Cy Dow; Di Fox, by 1740; Ed Gray, 1700.
+
+    Ann Lee, 1901-1950; Bob Ray, by 1960.
+
+    Ann Lee, June 1920; Bob Ray, March 1920.
+
+    """
+
+  rows = """
+    <stdin>:1|conflict|||Ann Lee|Bob Ray
+    <stdin>:3|conflict|||Bob Ray|Di Fox
+    <stdin>:5|clear|||Ann Lee|
+    <stdin>:7|clear|||Bob Ray|
+
+    """
+
+  with_tool(() => {
+    expect run_command("custody 1933 1945", input: input) == custody_result(rows)
+  })
+}
+
+test "custody reports the time before the first owner and after the last" with scenarios {
+  input = """
+    Ann Lee, 1932-1946.
+
+    Ann Lee, 1933-1945.
+
+    The Artist; Bob Ray, 1960.
+
+    Ann Lee, 1900 until c. 1990.
+
+    Ann Lee.
+
+    """
+
+  rows = """
+    <stdin>:1|clear|||Ann Lee|
+    <stdin>:3|start||1933||Ann Lee
+    <stdin>:3|end|1945||Ann Lee|
+    <stdin>:5|clear|||The Artist|
+    <stdin>:7|end|1900||Ann Lee|
+    <stdin>:9|start||||Ann Lee
+
+    """
+
+  with_tool(() => {
+    expect run_command("custody 1933 1945", input: input) == custody_result(rows)
+  })
+}
+
+test "custody names each record by its file and its first line" with scenarios {
+  input = """
+    "Charles I", 1625-1649. Cy Dow, 1939.
+
+    """
+
+  file = """
+
+
+    Mrs. A. B. Lee, 1901 (lot 4; p. 12);
+    "Ray; Dow & Co.", 1938.
+
+    """
+
+  rows = """
+    a.txt:3|transfer|1938|1938|Mrs. A. B. Lee|Ray; Dow & Co.
+    <stdin>:1|gap|1649|1939|Charles I|Cy Dow
+
+    """
+
+  with_tool(() => {
+    scenarios.write_file("a.txt", file)
+    expect run_command("custody 1938 1938 a.txt -", input: input) == custody_result(rows)
+  })
+}
+
+test "custody prints only its header if there are no records" with scenarios {
+  with_tool(() => { expect run_command("custody 100 9999") == custody_result("") })
+}
+
+test "custody reports mistakes and missing files just as parse does" with scenarios {
+  input = "Ann Lee, 1901.\n\nCharles I. Oliver Cromwell.\n"
+  with_tool(() => {
+    refused = run_command("custody 1933 1945", input: input)
+    expect refused.exit_code == 1
+      and refused.stdout == ""
+      and refused.stderr.starts_with("<stdin>:3:10: ")
+
+    files = each("", " ann bad -", " bad x")
+    expect run_command("custody 1933 1945{files}", input: input)
+      == run_command("parse{files}", input: input)
+  })
+}
+
+test "a span that isn't two years in order is a wrong command" with scenarios {
+  span = each(
+    "1945 1933",
+    "99 1945",
+    "1933 10000",
+    "1933",
+    "",
+    "1933 ann",
+    "1930s 1945",
+    "+1933 1945",
+    "0933 1945",
+  )
+  with_tool(() => {
+    refused = run_command("custody {span}", input: "Ann Lee, 1901.\n")
+    expect refused.exit_code == 2 and refused.stdout == ""
+  })
+}

@@ -1,4 +1,8 @@
+import random
+import ./custody_model
+import ./drawing
 import ./reader
+import ./writer
 
 fn number_text(number: Int?) -> Text { number.map(known => "{known}") else "" }
 
@@ -104,4 +108,26 @@ test "dates that give no years are at odds with nothing" {
     == ["transfer 1920-1920 0>1"]
   expect findings_in("the artist, until 1990 (?); Bob Ray, 1920.")
     == ["doubt -1920 0>", "transfer 1920-1920 0>1"]
+}
+
+test "drawn records get the model's findings, before and after they're rewritten" (seed: Int) {
+  var rng = random.new(seed)
+  for _ in 0..100 {
+    timeline = reader.read_paragraph(drawing.draw_history(edit rng)) catch _ { continue }
+    from = 1895 + rng.below(30)
+    span = YearSpan { from, to: from + rng.below(3) }
+    findings = screen(timeline, span)
+    expect findings == custody_model.findings_of(timeline.owners, span.from, span.to)
+    expect screen(reader.read_paragraph(writer.write_paragraph(timeline)), span) == findings
+  }
+}
+
+test "drawn records have every kind of finding, so the model is tried on each" {
+  var rng = random.new(1), kinds = List<Kind>()
+  for _ in 0..500 {
+    timeline = reader.read_paragraph(drawing.draw_history(edit rng)) catch _ { continue }
+    kinds.extend(screen(timeline, YearSpan { from: 1905, to: 1906 }).map(finding => finding.kind))
+  }
+
+  expect Kind.all.all(kind => kinds.count(found => found == kind) >= 20)
 }

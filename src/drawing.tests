@@ -146,3 +146,37 @@ pub fn with_slips(edit rng: Rng, take pieces: List<Text>, strays: Str) -> Text {
 
   changed.join("")
 }
+
+fn draw_date_near(edit rng: Rng, year: Int) -> Text {
+  span = match rng.below(10) {
+    0 => pick(edit rng, "19th century|20th century")
+    1 => "{year / 10}0s"
+    2 => "{pick(edit rng, "March|5 June")} {year}"
+    else => "{year}"
+  }
+
+  pick(edit rng, "|||||by |before |after |c. ") + span + pick(edit rng, "|||||||||?")
+}
+
+// Draws a record whose dates are mostly in order, from about 1900, and often in the same year.
+pub fn draw_history(edit rng: Rng) -> Text {
+  var entries = "", year = 1898
+  for at in 0..=rng.below(6) {
+    if at > 0 { entries.add(pick(edit rng, "; |; |. ")) }
+    entries.add(pick(edit rng, "Ann Lee|Ann Lee|Bob Ray, Rome?|The Artist|Probably Cy Dow"))
+    if rng.below(8) == 0 {
+      entries.add(pick(edit rng, " (?)| (Possibly)| (possibly sold)"))
+    }
+
+    acquired = year + rng.below(3) - 1
+    year = acquired + rng.below(8)
+    entries.add(match rng.below(5) {
+      0 => ""
+      1 => ", until {draw_date_near(edit rng, year)}"
+      2 => ", {draw_date_near(edit rng, acquired)} until {draw_date_near(edit rng, year)}"
+      else => ", {draw_date_near(edit rng, acquired)}"
+    })
+  }
+
+  entries + "."
+}

@@ -3,6 +3,8 @@ import ./dates { Date, Year }
 import ./timelines { Owner, Then, Timeline }
 import ./wording { Phrase }
 
+part custody_proofs
+
 // The years to screen, both included.
 pub data YearSpan { from: Year, to: Year } where from <= to
 
@@ -71,12 +73,21 @@ fn Tenure.latest(self) -> Int? { earlier(@acquired.latest, @released.latest) }
 // Returns the years of the boundary before each owner, and of the one after the last. They are the
 // greatest earliest year of the owners before it, and the smallest latest year of those after it.
 fn boundaries_of(tenures: [Tenure]) -> List<Years> {
+  claim are_boundaries(tenures, result)
+
   var boundaries = List.filled(tenures.size + 1, Years {})
   for at, tenure in tenures {
+    invariant boundaries[0].earliest is none and boundaries[tenures.size].latest is none
+    invariant every done in 0..at { carries_earliest(tenures, boundaries, done) }
+
     boundaries[at + 1].earliest = later(boundaries[at].earliest, tenure.earliest())
   }
 
   for at, tenure in reverse tenures {
+    invariant boundaries[0].earliest is none and boundaries[tenures.size].latest is none
+    invariant every done in 0..tenures.size { carries_earliest(tenures, boundaries, done) }
+    invariant every done in at..tenures.size { carries_latest(tenures, boundaries, done) }
+
     boundaries[at].latest = earlier(tenure.latest(), boundaries[at + 1].latest)
   }
 
@@ -94,7 +105,17 @@ fn are_at_odds(tenures: [Tenure], at: Size, next: Size) -> Bool {
 
 // One owner's own dates are always in order, since a timeline can't hold any others.
 fn find_conflict(tenures: [Tenure], boundaries: [Years]) -> Finding? {
+  proved require are_boundaries(tenures, boundaries)
+  claim if result is some(finding) { is_conflict(tenures, finding) }
+  claim if result is none {
+    every next in 1..tenures.size { follows_on(tenures, boundaries, next) }
+  }
+
   for next in 1..tenures.size {
+    invariant every done in 1..next { follows_on(tenures, boundaries, done) }
+
+    proof earliest_has_source(tenures, boundaries, next)
+
     // The boundary stands for all of the earlier owners, so they're only searched once.
     if is_later(boundaries[next].earliest, tenures[next].latest())
         or are_at_odds(tenures, next - 1, next) {
@@ -105,6 +126,15 @@ fn find_conflict(tenures: [Tenure], boundaries: [Years]) -> Finding? {
   }
 
   none
+}
+
+fn start_finding(boundaries: [Years]) -> Finding {
+  Finding { kind: :start, years: boundaries[0], next: 0 }
+}
+
+fn doubt_finding(boundaries: [Years], at: Size) -> Finding {
+  years = Years { earliest: boundaries[at].earliest, latest: boundaries[at + 1].latest }
+  Finding { kind: :doubt, years, owner: at }
 }
 
 // Returns what followed the owner at `at`, unless that owner still has the work.
@@ -123,17 +153,18 @@ fn finding_after(tenures: [Tenure], boundaries: [Years], at: Size) -> Finding? {
 
 // Returns the findings of all time, in the record's order.
 fn all_findings(tenures: [Tenure], boundaries: [Years]) -> List<Finding> {
+  claim every finding in result { finding.kind is not :clear | :conflict }
+  claim has_all_findings(result, tenures, boundaries)
+
   var findings = List<Finding>()
-  if not tenures[0].is_artist {
-    findings.push(Finding { kind: :start, years: boundaries[0], next: 0 })
-  }
+  if not tenures[0].is_artist { findings.push(start_finding(boundaries)) }
 
   for at, tenure in tenures {
-    if tenure.is_in_doubt {
-      years = Years { earliest: boundaries[at].earliest, latest: boundaries[at + 1].latest }
-      findings.push(Finding { kind: :doubt, years, owner: at })
-    }
+    invariant every finding in findings { finding.kind is not :clear | :conflict }
+    invariant tenures[0].is_artist or findings.has(start_finding(boundaries))
+    invariant every done in 0..at { has_findings_of(findings, tenures, boundaries, done) }
 
+    if tenure.is_in_doubt { findings.push(doubt_finding(boundaries, at)) }
     if finding_after(tenures, boundaries, at) is some(finding) { findings.push(finding) }
   }
 
@@ -151,6 +182,11 @@ fn Finding.is_after(self, span: YearSpan) -> Bool {
 // Returns the first owner who can't have parted with the work until after the span. The last owner
 // is the only one left if there's no other.
 fn first_to_outlast(tenures: [Tenure], boundaries: [Years], span: YearSpan) -> Size {
+  proved require tenures.size > 0
+  claim result < tenures.size
+  claim result == tenures.size - 1 or outlasts(tenures, boundaries, result, span)
+  claim result == 0 or not outlasts(tenures, boundaries, result - 1, span)
+
   for at in 0..tenures.size - 1 {
     if finding_after(tenures, boundaries, at) is some(finding) and finding.is_after(span) {
       return at
@@ -162,9 +198,53 @@ fn first_to_outlast(tenures: [Tenure], boundaries: [Years], span: YearSpan) -> S
 
 // Returns a `conflict`, or the findings that could fall in the span, or else one that's `clear`.
 pub fn screen(timeline: Timeline, span: YearSpan) -> List<Finding> {
+  spec owners = timeline.owners
+
+  // However the dates are read, one owner who isn't in doubt had a clear work for the whole span.
+  claim every stays: [Stay] {
+    every finding in result {
+      if finding.kind == :clear and is_reading(owners, stays) {
+        finding.owner is some(at)
+          and at < owners.size
+          and not is_in_doubt(owners[at])
+          and holds_throughout(owners, stays, at, span)
+      }
+    }
+  }
+
+  // No transfer or gap is left out if the dates could be read so that it's in the span.
+  claim every stays: [Stay] {
+    every at in 0..owners.size - 1 {
+      if is_reading(owners, stays) and changes_hands_in(stays, at, span) {
+        reports_change(result, owners[at].then, at)
+      }
+    }
+  }
+
+  // There's a conflict, and nothing else, just when the dates can't be read at all.
+  claim if result.any(finding => finding.kind == :conflict) {
+    result.size == 1 and every stays: [Stay] { not is_reading(owners, stays) }
+  } else {
+    any stays: [Stay] { is_reading(owners, stays) }
+  }
+
   tenures = timeline.owners.map(owner => tenure_of(owner))
   boundaries = boundaries_of(tenures)
-  if find_conflict(tenures, boundaries) is some(conflict) { return [conflict] }
+  prove are_tenures(owners, tenures)
+  if find_conflict(tenures, boundaries) is some(conflict) {
+    prove every stays: [Stay] { not is_reading(owners, stays) } by {
+      odds_leave_no_reading(owners, tenures, conflict, stays)
+    }
+
+    return [conflict]
+  }
+
+  proof a_reading_exists(owners, tenures, boundaries)
+  prove every stays: [Stay] {
+    if is_reading(owners, stays) { are_within(tenures, boundaries, stays) }
+  } by {
+    boundaries_hold(owners, tenures, boundaries, stays)
+  }
 
   findings = all_findings(tenures, boundaries)
     .filter(finding => not finding.is_before(span) and not finding.is_after(span))

@@ -66,6 +66,35 @@ spec fn Span.covers(self, day: time.Date) -> Bool {
   }
 }
 
+spec fn Span.has_year(self, year: Int) -> Bool {
+  match self {
+    :century(century) => 100 * century - 100 <= year <= 100 * century
+    :decade(first) => first <= year < first + 10
+    :year(exact) => year == exact
+    :month(month) => year == month.year
+    :day(day) => year == day.year
+  }
+}
+
+// Whether something with this date could have happened in `year`.
+pub spec fn Date.allows(self, year: Int) -> Bool {
+  @circa or @uncertain or any named: Int {
+    @when.has_year(named) and match @bound {
+      none => year == named
+      some(:before | :by) => year <= named
+      some(:after) => year >= named
+    }
+  }
+}
+
+pub proof fn years_are_exact(date: Date, year: Int) {
+  claim date.allows(year)
+    == ((date.earliest_year() else year) <= year <= (date.latest_year() else year))
+
+  prove date.when.has_year(date.when.start().0) and date.when.has_year(date.when.end().0)
+  prove date.when.has_year(year) == (date.when.start().0 <= year <= date.when.end().0)
+}
+
 // Returns true if an owner with these dates certainly lost the work before getting it.
 pub fn runs_backward(acquired: Date?, released: Date?) -> Bool {
   // A date that's missing or in doubt is never a reason to refuse a record.

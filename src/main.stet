@@ -55,6 +55,9 @@ fn read_records(format: Format, files: [cli.FileOrDash]) -> List<Record> {
 
   var all = List<Record>(), messages = List<Text>()
   for file in files {
+    // A refusal always leaves a message behind, so none is forgotten.
+    invariant if messages.is_empty() { documents.read never failed }
+
     name = if file.path() is none { stdin_name } else { file.text() }
     bytes = io.reader_or_stdin(file.path()).read_all()
     all.append(documents.read(format, name, bytes) catch refusal {

@@ -1,0 +1,260 @@
+// What a record's dates could mean, for the claims that `screen` is right however they're read.
+part of custody
+
+// The years in which an owner really got the work and lost it.
+pub spec data Stay { got: Int, lost: Int }
+
+spec fn allows(date: Date?, year: Int) -> Bool {
+  if date is some(known) { known.allows(year) } else { true }
+}
+
+spec fn is_in_order(then: Then, stays: [Stay], at: Int) -> Bool {
+  stays[at].got <= stays[at].lost and match then {
+    :direct => at + 1 < stays.size and stays[at].lost == stays[at + 1].got
+    :possible_gap => at + 1 < stays.size and stays[at].lost <= stays[at + 1].got
+    :end => at + 1 == stays.size
+  }
+}
+
+// Whether `stays` is one way to read the record: a choice of years that puts its dates in order.
+pub spec fn is_reading(owners: [Owner], stays: [Stay]) -> Bool {
+  stays.size == owners.size and every at, owner in owners {
+    is_in_order(owner.then, stays, at)
+      and (is_in_doubt(owner)
+        or (allows(owner.acquired, stays[at].got) and allows(owner.released, stays[at].lost)))
+  }
+}
+
+// Whether the owner at `at` got the work before the span, and kept it until after.
+pub spec fn holds_throughout(owners: [Owner], stays: [Stay], at: Int, span: YearSpan) -> Bool {
+  always_had_it = at == 0 and owners[at].name.equals_no_case_ascii("the artist")
+  still_has_it = at == owners.size - 1 and owners[at].released is none
+  (always_had_it or stays[at].got < span.from) and (still_has_it or stays[at].lost > span.to)
+}
+
+// Whether the owner at `at` passed the work on, or it went unaccounted for, in a year of the span.
+pub spec fn changes_hands_in(stays: [Stay], at: Int, span: YearSpan) -> Bool {
+  stays[at].lost <= span.to and stays[at + 1].got >= span.from
+}
+
+pub spec fn reports_change(findings: [Finding], then: Then, at: Int) -> Bool {
+  any finding in findings {
+    finding.kind == (if then == :direct { :transfer } else { :gap })
+      and finding.owner == at
+      and finding.next == at + 1
+  }
+}
+
+pub proof fn widening_loses_nothing(timeline: Timeline, narrow: YearSpan, wide: YearSpan) {
+  require wide.from <= narrow.from, narrow.to <= wide.to
+  claim every finding in screen(timeline, narrow) {
+    finding.kind == :clear or screen(timeline, wide).has(finding)
+  }
+}
+
+spec fn Years.includes(self, year: Int) -> Bool {
+  (@earliest else year) <= year <= (@latest else year)
+}
+
+// The same as `is_reading`, for what the code keeps of each owner.
+spec fn fits(tenures: [Tenure], stays: [Stay]) -> Bool {
+  stays.size == tenures.size and every at, tenure in tenures {
+    is_in_order(tenure.then, stays, at)
+      and tenure.acquired.includes(stays[at].got)
+      and tenure.released.includes(stays[at].lost)
+  }
+}
+
+spec fn are_tenures(owners: [Owner], tenures: [Tenure]) -> Bool {
+  tenures.size == owners.size and every at, owner in owners { tenures[at] == tenure_of(owner) }
+}
+
+proof fn years_agree(date: Date?, year: Int) {
+  claim allows(date, year) == years_of(date).includes(year)
+
+  if date is some(known) { dates.years_are_exact(known, year) }
+}
+
+proof fn readings_agree(owners: [Owner], tenures: [Tenure], stays: [Stay]) {
+  require are_tenures(owners, tenures)
+  claim is_reading(owners, stays) == fits(tenures, stays)
+
+  if stays.size == owners.size {
+    prove every at, owner in owners {
+      allows(owner.acquired, stays[at].got) == years_of(owner.acquired).includes(stays[at].got)
+        and allows(owner.released, stays[at].lost)
+          == years_of(owner.released).includes(stays[at].lost)
+    } by {
+      years_agree(owner.acquired, stays[at].got)
+      years_agree(owner.released, stays[at].lost)
+    }
+  }
+}
+
+spec fn carries_earliest(tenures: [Tenure], boundaries: [Years], at: Int) -> Bool {
+  boundaries[at + 1].earliest == later(boundaries[at].earliest, tenures[at].earliest())
+}
+
+spec fn carries_latest(tenures: [Tenure], boundaries: [Years], at: Int) -> Bool {
+  boundaries[at].latest == earlier(tenures[at].latest(), boundaries[at + 1].latest)
+}
+
+spec fn are_boundaries(tenures: [Tenure], boundaries: [Years]) -> Bool {
+  boundaries.size == tenures.size + 1
+    and boundaries[0].earliest is none
+    and boundaries[tenures.size].latest is none
+    and every at in 0..tenures.size {
+      carries_earliest(tenures, boundaries, at) and carries_latest(tenures, boundaries, at)
+    }
+}
+
+proof fn earliest_holds(tenures: [Tenure], boundaries: [Years], stays: [Stay], at: Int) {
+  require are_boundaries(tenures, boundaries), fits(tenures, stays), 0 <= at < tenures.size
+  claim if boundaries[at].earliest is some(year) { year <= stays[at].got }
+  claim if boundaries[at + 1].earliest is some(year) { year <= stays[at].lost }
+
+  if at > 0 { earliest_holds(tenures, boundaries, stays, at - 1) }
+}
+
+proof fn latest_holds(tenures: [Tenure], boundaries: [Years], stays: [Stay], at: Int) {
+  require are_boundaries(tenures, boundaries), fits(tenures, stays), 0 <= at < tenures.size
+  decreases tenures.size - at
+  claim if boundaries[at].latest is some(year) { stays[at].got <= year }
+  claim if boundaries[at + 1].latest is some(year) { stays[at].lost <= year }
+
+  if at + 1 < tenures.size { latest_holds(tenures, boundaries, stays, at + 1) }
+}
+
+proof fn earliest_has_source(tenures: [Tenure], boundaries: [Years], next: Int) {
+  require are_boundaries(tenures, boundaries), 0 <= next <= tenures.size
+  claim boundaries[next].earliest is none
+    or any at in 0..next { tenures[at].earliest() == boundaries[next].earliest }
+
+  if next > 0 { earliest_has_source(tenures, boundaries, next - 1) }
+}
+
+// Whether the owner at `next` is at odds with no earlier one.
+spec fn follows_on(tenures: [Tenure], boundaries: [Years], next: Int) -> Bool {
+  not is_later(boundaries[next].earliest, tenures[next].latest())
+    and not are_at_odds(tenures, next - 1, next)
+}
+
+spec fn has_findings_of(
+  findings: [Finding],
+  tenures: [Tenure],
+  boundaries: [Years],
+  at: Int,
+) -> Bool {
+  (not tenures[at].is_in_doubt or findings.has(doubt_finding(boundaries, at)))
+    and if finding_after(tenures, boundaries, at) is some(finding) {
+      findings.has(finding)
+    } else {
+      true
+    }
+}
+
+spec fn outlasts(tenures: [Tenure], boundaries: [Years], at: Int, span: YearSpan) -> Bool {
+  finding_after(tenures, boundaries, at) is some(finding) and finding.is_after(span)
+}
+
+proof fn stays_are_in_order(tenures: [Tenure], stays: [Stay], at: Int, next: Int) {
+  require fits(tenures, stays), 0 <= at < next < tenures.size
+  claim stays[at].lost <= stays[next].got
+
+  if at + 1 < next { stays_are_in_order(tenures, stays, at, next - 1) }
+}
+
+proof fn odds_leave_no_reading(
+  owners: [Owner],
+  tenures: [Tenure],
+  conflict: Finding,
+  stays: [Stay],
+) {
+  require are_tenures(owners, tenures), is_conflict(tenures, conflict)
+  claim not is_reading(owners, stays)
+
+  readings_agree(owners, tenures, stays)
+  if fits(tenures, stays) and conflict.owner is some(at) and conflict.next is some(next) {
+    stays_are_in_order(tenures, stays, at, next)
+  }
+}
+
+proof fn boundaries_hold(owners: [Owner], tenures: [Tenure], boundaries: [Years], stays: [Stay]) {
+  require are_tenures(owners, tenures),
+    are_boundaries(tenures, boundaries),
+    is_reading(owners, stays)
+  claim are_within(tenures, boundaries, stays)
+
+  readings_agree(owners, tenures, stays)
+  prove every at in 0..tenures.size { is_within(boundaries, stays, at) } by {
+    earliest_holds(tenures, boundaries, stays, at)
+    latest_holds(tenures, boundaries, stays, at)
+  }
+}
+
+spec fn is_within(boundaries: [Years], stays: [Stay], at: Int) -> Bool {
+  boundaries[at].includes(stays[at].got) and boundaries[at + 1].includes(stays[at].lost)
+}
+
+spec fn are_within(tenures: [Tenure], boundaries: [Years], stays: [Stay]) -> Bool {
+  fits(tenures, stays) and every at in 0..tenures.size { is_within(boundaries, stays, at) }
+}
+
+spec fn has_all_findings(findings: [Finding], tenures: [Tenure], boundaries: [Years]) -> Bool {
+  (tenures[0].is_artist or findings.has(start_finding(boundaries)))
+    and every at in 0..tenures.size { has_findings_of(findings, tenures, boundaries, at) }
+}
+
+spec fn is_conflict(tenures: [Tenure], finding: Finding) -> Bool {
+  finding.kind == :conflict
+    and finding.owner is some(at)
+    and finding.next is some(next)
+    and at < next < tenures.size
+    and are_at_odds(tenures, at, next)
+}
+
+// The 1st century begins in the year 0, and no date gives an earlier one.
+spec fn Years.is_possible(self) -> Bool { 0 <= (@earliest else 0) and @includes(@earliest else 0) }
+
+spec fn is_possible(tenure: Tenure) -> Bool {
+  tenure.acquired.is_possible()
+    and tenure.released.is_possible()
+    and not is_later(tenure.acquired.earliest, tenure.released.latest)
+}
+
+proof fn tenure_is_possible(owner: Owner) { claim is_possible(tenure_of(owner)) }
+
+// Without a conflict, one reading is that everything happened as early as it could.
+spec fn earliest_stay(tenures: [Tenure], boundaries: [Years], at: Int) -> Stay {
+  tenure = tenures[at]
+  passed_on = if tenure.then == :direct { tenures[at + 1].acquired.earliest } else { none }
+  Stay {
+    got: max(boundaries[at].earliest else 0, tenure.acquired.earliest else 0),
+    lost: max(boundaries[at + 1].earliest else 0, passed_on else 0),
+  }
+}
+
+proof fn earliest_stays_fit(tenures: [Tenure], boundaries: [Years], stays: [Stay]) {
+  require are_boundaries(tenures, boundaries), stays.size == tenures.size
+  require every at, tenure in tenures {
+    is_possible(tenure) and (tenure.then == :end) == (at == tenures.size - 1)
+  }
+
+  require every next in 1..tenures.size { follows_on(tenures, boundaries, next) }
+  require every at in 0..tenures.size { stays[at] == earliest_stay(tenures, boundaries, at) }
+  claim fits(tenures, stays)
+}
+
+proof fn a_reading_exists(owners: [Owner], tenures: [Tenure], boundaries: [Years]) {
+  require are_tenures(owners, tenures), are_boundaries(tenures, boundaries)
+  require every at, owner in owners { (owner.then == :end) == (at == owners.size - 1) }
+  require every next in 1..tenures.size { follows_on(tenures, boundaries, next) }
+  claim any stays: [Stay] { is_reading(owners, stays) }
+
+  prove every at, owner in owners { is_possible(tenures[at]) } by { tenure_is_possible(owner) }
+
+  stays = range_list(0, tenures.size).map(at => earliest_stay(tenures, boundaries, at))
+  earliest_stays_fit(tenures, boundaries, stays)
+  readings_agree(owners, tenures, stays)
+  prove is_reading(owners, stays)
+}

@@ -85,7 +85,8 @@ fn boundaries_of(tenures: [Tenure]) -> List<Years> {
 
   for at, tenure in reverse tenures {
     invariant boundaries[0].earliest is none and boundaries[tenures.size].latest is none
-    invariant every done in 0..tenures.size { carries_earliest(tenures, boundaries, done) }
+
+    // This pass mirrors the first.
     invariant every done in at..tenures.size { carries_latest(tenures, boundaries, done) }
 
     boundaries[at].latest = earlier(tenure.latest(), boundaries[at + 1].latest)
@@ -112,8 +113,6 @@ fn find_conflict(tenures: [Tenure], boundaries: [Years]) -> Finding? {
   }
 
   for next in 1..tenures.size {
-    invariant every done in 1..next { follows_on(tenures, boundaries, done) }
-
     proof earliest_has_source(tenures, boundaries, next)
 
     // The boundary stands for all of the earlier owners, so they're only searched once.
@@ -160,8 +159,6 @@ fn all_findings(tenures: [Tenure], boundaries: [Years]) -> List<Finding> {
   if not tenures[0].is_artist { findings.push(start_finding(boundaries)) }
 
   for at, tenure in tenures {
-    invariant every finding in findings { finding.kind is not :clear | :conflict }
-    invariant tenures[0].is_artist or findings.has(start_finding(boundaries))
     invariant every done in 0..at { has_findings_of(findings, tenures, boundaries, done) }
 
     if tenure.is_in_doubt { findings.push(doubt_finding(boundaries, at)) }

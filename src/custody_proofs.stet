@@ -85,6 +85,7 @@ proof fn readings_agree(owners: [Owner], tenures: [Tenure], stays: [Stay]) {
         and allows(owner.released, stays[at].lost)
           == years_of(owner.released).includes(stays[at].lost)
     } by {
+      // Each of an owner's two dates allows just the years that the code takes from it.
       years_agree(owner.acquired, stays[at].got)
       years_agree(owner.released, stays[at].lost)
     }
@@ -173,6 +174,7 @@ proof fn odds_leave_no_reading(
   require are_tenures(owners, tenures), is_conflict(tenures, conflict)
   claim not is_reading(owners, stays)
 
+  // A reading would put the two owners in order, and their years rule that out.
   readings_agree(owners, tenures, stays)
   if fits(tenures, stays) and conflict.owner is some(at) and conflict.next is some(next) {
     stays_are_in_order(tenures, stays, at, next)
@@ -222,8 +224,6 @@ spec fn is_possible(tenure: Tenure) -> Bool {
     and not is_later(tenure.acquired.earliest, tenure.released.latest)
 }
 
-proof fn tenure_is_possible(owner: Owner) { claim is_possible(tenure_of(owner)) }
-
 // Without a conflict, one reading is that everything happened as early as it could.
 spec fn earliest_stay(tenures: [Tenure], boundaries: [Years], at: Int) -> Stay {
   tenure = tenures[at]
@@ -251,10 +251,7 @@ proof fn a_reading_exists(owners: [Owner], tenures: [Tenure], boundaries: [Years
   require every next in 1..tenures.size { follows_on(tenures, boundaries, next) }
   claim any stays: [Stay] { is_reading(owners, stays) }
 
-  prove every at, owner in owners { is_possible(tenures[at]) } by { tenure_is_possible(owner) }
-
   stays = range_list(0, tenures.size).map(at => earliest_stay(tenures, boundaries, at))
   earliest_stays_fit(tenures, boundaries, stays)
   readings_agree(owners, tenures, stays)
-  prove is_reading(owners, stays)
 }

@@ -289,3 +289,22 @@ test "a span that isn't two years in order is a wrong command" with scenarios {
     expect refused.exit_code == 2 and refused.stdout == ""
   })
 }
+
+test "prose gets the same rows, but for record, after parse and write" with scenarios {
+  input = """
+    "the Artist" ,until ca.1930 ;
+      "Probably  Ann Lee"; Bob Ray( Possibly ), Rome, 1935.
+
+
+    "Cy Dow", from March 5, 1938 until 1940s?. "Ray; Dow & Co.", before 1950.
+
+    """
+
+  with_tool(() => {
+    written = run_command("write", input: run_command("parse", input: input).stdout).stdout
+    rows = run_command("custody 1933 1945", input: input).stdout
+    expect rows.lines().size == 7
+    expect run_command("custody 1933 1945", input: written)
+      == CommandResult { stdout: rows.replace("<stdin>:5", "<stdin>:3") }
+  })
+}

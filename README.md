@@ -119,6 +119,14 @@ So can one whose gap is hidden by a name that needed quotes, as described above.
   the backward ones are refused is only tested.
 - No result is printed unless the whole conversion has succeeded, and it doesn't succeed if any
   paragraph or file was refused.
+- These hold for the findings that `custody` works out from a timeline. Telling whether an owner is
+  in doubt, and printing the findings as rows, are only tested.
+  - A record is `clear` only if, however its vague dates are read, the owner that's named isn't in
+    doubt and had the work for the whole span.
+  - No transfer or gap is left out if the dates could be read so that it touches the span.
+  - A record gets a `conflict`, and nothing else, just when no choice of years puts its dates in
+    order.
+  - Widening the span never loses a finding, other than `clear`.
 
 **Checked on every run**
 - `parse` stops without printing anything if indenting its JSON has left half of a surrogate pair
@@ -133,5 +141,11 @@ So can one whose gap is hidden by a name that needed quotes, as described above.
   don't use the second reader, since it would share a mistake in CONVENTION.md.
 - That its word lists are those in CONVENTION.md, which the tests read them from.
 - That `write` adds few quotes, and never has to quote everything.
+- The rest of `custody`: each finding's years, the owners that a `conflict` names, when there's a
+  `start`, a `doubt` or an `end`, and that findings outside the span are left out. The tests compare
+  it with a slow model on drawn records. They also check that a record with hundreds of thousands of
+  owners doesn't stall it.
+- That prose gets the same rows after `parse` and `write`, though each timeline is proved to come
+  back the same.
 - Which JSON is refused, that no file crashes it, and that it copes with files of a few megabytes.
   It holds all of its input and output in memory, which takes about 20 times the size of the prose.

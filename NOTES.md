@@ -1,7 +1,11 @@
 # Notes
 
 ## Open questions about the spec
-None.
+- Should a footnote mark be dropped inside quotes or a note, as in `(gift[1])`? It's kept there as
+  text, as it always was. A timeline can have `[1]` in a name or a note, and `write` has only quotes
+  and parentheses to protect it, so dropping it would break rule 3. That would need a new escape,
+  and would change how prose that's already written is read. The cost is that a pasted
+  `(probably[1])` keeps its mark, and so isn't a note that puts its owner in doubt.
 
 ## Rules that must always hold
 1. Punctuation inside a name, a place or a note never becomes a transfer or a gap.
@@ -17,6 +21,8 @@ None.
    the work for the whole span.
 8. Widening the span never loses a finding.
 9. Prose gives the same `custody` rows, but for `record`, after going through `parse` and `write`.
+10. A footnote mark never adds, hides or changes a transfer or a gap.
+11. Prose without footnote marks is read just as it was before they were accepted.
 
 ## Other rules
 CONVENTION.md is the full statement of the prose and of the timeline format.
@@ -24,7 +30,10 @@ CONVENTION.md is the full statement of the prose and of the timeline format.
   which file each came from.
 - Prose with no paragraphs gives `[]`, and `[]` gives no prose. An empty file isn't valid JSON.
 - A file that can't be read stops the run, and is reported in place of any mistakes before it.
-- An error's column counts characters, from 1.
+- An error's column counts characters, from 1. Its column and its excerpt are those of the file as
+  it's written, footnote marks included. A missing last period is pointed to after any last marks.
+- A paragraph's one reported mistake is a control character if it has any, or else its first
+  misplaced footnote mark, even if another mistake comes earlier.
 - Words such as "possibly" and "sold to" stay in the name. Only `custody` gives any of them a meaning.
 - An unlisted abbreviation loses its period at the end of a record ("Boston, Mass.").
 - Single quotation marks count as apostrophes and protect nothing, so `'Lee; Ray'` is two owners.

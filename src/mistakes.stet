@@ -28,4 +28,6 @@ pub table Problem       | message: Str {
   space_before_period   | "a period can't have a space before it"
   no_space_after_period | "a period between owners needs a space after it"
   no_last_period        | "a paragraph has to end with a period"
+  footnote_begins_line  | "a footnote mark can't begin a line; leave out the footnote's own text, or move the mark to the end of the line before"
+  footnote_runs_on      | "a footnote mark can't have a letter or a digit straight after it"
 }

@@ -1,0 +1,87 @@
+// Footnote marks, such as [1], which are dropped from a paragraph before it's read.
+import unicode
+import ./enclosures { Enclosure }
+import ./mistakes { Mistake }
+
+const indent = ascii_set(" \t")
+
+// Returns the size of the mark that `rest` begins with.
+fn mark_size(rest: [u8]) -> Size? {
+  match rest {
+    ['[', '1'..='9', ']', ..] => 3
+    ['[', '1'..='9', '0'..='9', ']', ..] => 4
+    else => none
+  }
+}
+
+// Returns how far on from the start of `rest` the next mark could be. What looks like one in quotes
+// or a note is text, or a timeline that has such text couldn't be written.
+fn step_size(rest: [u8]) -> Size {
+  require rest.size > 0
+
+  enclosure: Enclosure = match rest[0] {
+    '"' => :quotes
+    '(' => :parentheses
+    else => return 1
+  }
+
+  // The reader will stop at a faulty one and report it, so nothing after it matters.
+  (_, size) = enclosure.read(rest, 0) catch _ { return rest.size }
+  size
+}
+
+// The bytes to drop for one mark, which take in the spaces and tabs just before it.
+pub data Cut { start: Size, end: Size }
+
+fn cut_for(paragraph: Str, at: Size, end: Size) -> Cut {
+  before = paragraph[..at].trim_end_chars(indent)
+  if before.is_empty() or before.ends_with("\n") {
+    fail Mistake { at, problem: :footnote_begins_line }
+  }
+
+  if paragraph.decode_char(end) is some((c, _)) and (unicode.is_letter(c) or unicode.is_digit(c)) {
+    fail Mistake { at, problem: :footnote_runs_on }
+  }
+
+  Cut { start: before.size, end }
+}
+
+// Returns a cut for each mark, in order. `paragraph` has to begin at the start of a line.
+pub fn find_cuts(paragraph: Str) -> List<Cut> {
+  // Most paragraphs have no brackets, and needn't have their quotes and notes read twice.
+  if not paragraph.has('[') { return [] }
+
+  var cuts = List<Cut>(), at = 0
+  while at < paragraph.size {
+    if mark_size(paragraph.bytes[at..]) is some(size) {
+      cuts.push(cut_for(paragraph, at, at + size))
+      at += size
+    } else {
+      at += step_size(paragraph.bytes[at..])
+    }
+  }
+
+  cuts
+}
+
+pub fn without(paragraph: Str, cuts: [Cut]) -> Text {
+  var text = "", from = 0
+  for cut in cuts {
+    text.add(paragraph[from..cut.start])
+    from = cut.end
+  }
+
+  text.add(paragraph[from..])
+  text
+}
+
+// Turns an offset into the text without its marks into one into the paragraph. Where a mark was
+// dropped, that's just after it.
+pub fn offset_before_cuts(offset: Size, cuts: [Cut]) -> Size {
+  var at = offset
+  for cut in cuts {
+    if cut.start <= at { at += cut.end - cut.start }
+  }
+
+  at
+}

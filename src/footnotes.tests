@@ -1,0 +1,53 @@
+import ./mistakes { Problem }
+
+fn dropped(paragraph: Str) -> Text { without(paragraph, find_cuts(paragraph)) }
+
+test "a mark is dropped with the spaces and tabs before it, and with none after it" {
+  expect dropped("Ann[1] Lee \t[99], 1901;[15][4] [4]\r\nZoë.[10]") == "Ann Lee, 1901;\r\nZoë."
+  expect dropped("Ann [1] .") == "Ann ."
+}
+
+test "just the numbers from 1 to 99 are marks" {
+  for number in 0..=200 {
+    expect (dropped("Ann[{number}].") == "Ann.") == (1 <= number <= 99)
+  }
+
+  other = each("[01]", "[00]", "[]", "[a]", "[1a]", "[1, 2]", "[ 1]", "[1 ]", "[+1]", "[١]", "[1")
+  expect find_cuts("Ann {other}").is_empty()
+}
+
+test "dropping a mark doesn't make another" { expect dropped("Ann [1[2]].") == "Ann [1]." }
+
+test "what looks like a mark is text in quotes and notes, wherever it is in them" {
+  enclosed =
+    each(`"Lot [1]"`, `"[1]a \" [2] ("`, `"a\\"`, `(a (b) [1])`, `(12" \) [1]b)`, "(a\n[1])")
+  expect dropped("Ann[3] {enclosed}[4].") == "Ann {enclosed}."
+}
+
+test "nothing is dropped after quotes or a note that the reader will refuse" {
+  faulty = each(`"a[2]`, "(a[2]", `(a\b)[2]`)
+  expect dropped("Ann[1] {faulty}") == "Ann {faulty}"
+}
+
+// The ^ marks the spot that the mistake has to point to.
+fn expect_mistake(marked: Str, problem: Problem) {
+  expect find_cuts(marked.replace("^", "")) fails Mistake { at: marked.find_or_end('^'), problem }
+}
+
+test "a mark can't begin a line" {
+  opening = each("", "Ann.\n", "Ann.[2]\r\n")
+  expect_mistake(opening + each("", " \t") + each("^[1] See.", "^[1][2]"), :footnote_begins_line)
+}
+
+test "a mark can't have a letter or a digit straight after it" {
+  expect_mistake(
+    each("Ann^[1]", "Ann [2]^[1]") + each("Lee", "é", "王", "7", "٣"),
+    :footnote_runs_on,
+  )
+}
+
+test "an offset is taken back to the same character, or to the end" {
+  paragraph = "Zoë [1][22], a\t[3]"
+  expect [0, 2, 4, 5, 6, 7].map(at => offset_before_cuts(at, find_cuts(paragraph)))
+    == [0, 2, 12, 13, 14, 19]
+}

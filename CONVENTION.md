@@ -21,6 +21,23 @@ A record names its owners in order, with an entry for each:
 
 A period can't have a space before it. Spaces around commas, semicolons and notes are optional.
 
+## Footnote marks
+A footnote mark is a number from 1 to 99, with no leading zero, in square brackets and with nothing
+else between them. Marks can come anywhere outside quotes and notes, several in a row and in any
+order. **A paragraph is read as if its marks weren't there,** nor any spaces or tabs just before
+each one, and the other rules here apply to what's left. So these two are the same record:
+
+    Ann Lee [7], Paris, 1901?[3]-1910 (gift);[1][2] Bob Ray, London.[4]
+    Ann Lee, Paris, 1901?-1910 (gift); Bob Ray, London.
+
+Two kinds of mark are errors:
+- One that begins a line, with or without an indent, since that's how a footnote's own text begins.
+- One with a letter or a digit of any script straight after it, as in `Ann[1]Lee` or `1901;[1]Bob`.
+
+Anything else in square brackets, such as `[1840-1926]`, `[a]`, `[1, 2]` or `[100]`, isn't a mark,
+and is only allowed inside quotes or a note. In those, `[1]` is text like any other and is kept, as
+in `"Lot [1]"` or `(see [1])`.
+
 ## Names and places
 The name runs to the first comma, and the place from there to the dates, so `Ann Lee, Paris, France`
 is Ann Lee in "Paris, France". The exception is a comma before one of these words, with or without

@@ -55,6 +55,13 @@ Without them, an unlisted abbreviation that passes for a word invents a gap (`"C
 and a last initial or title hides the gap after it (`"Madame B.". Ann Lee`). CONVENTION.md lists
 these, and one rarer kind.
 
+Footnote marks, from `[1]` to `[99]`, are dropped by `parse` and `custody`, so `write` doesn't bring
+them back. One that begins a line, or has a letter or a digit straight after it, is a mistake.
+Inside quotes or a note, `[1]` is ordinary text and is kept.
+
+    $ echo 'Ann Lee, 1901;[1] Bob Ray (see [2]) [3].' | tmp/main parse | tmp/main write
+    Ann Lee, 1901; Bob Ray (see [2]).
+
 It exits with 1 for a mistake in the input, 2 for a wrong command or a file that can't be read, and
 3 if the output couldn't be written. It reports one mistake for each faulty paragraph or JSON file.
 
@@ -93,7 +100,8 @@ empty.
 
 **Other wording isn't interpreted.** "Perhaps Ann Lee", "Unknown owner", "(probably a gift)" and
 "(confiscated in 1938)" raise no doubt and give no years, so a record that has them can be `clear`.
-So can one whose gap is hidden by a name that needed quotes, as described above.
+So can one whose gap is hidden by a name that needed quotes, as described above. A note keeps any
+footnote mark that's inside it, so "(probably[1])" raises no doubt, though "(probably)[1]" does.
 
 ## How sure it is
 **Proved**

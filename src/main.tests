@@ -1,4 +1,5 @@
 // These tests run the real main on a simulated machine.
+import json
 import server/scenarios { CommandResult, run_command }
 
 const sample = """
@@ -306,5 +307,86 @@ test "prose gets the same rows, but for record, after parse and write" with scen
     expect rows.lines().size == 7
     expect run_command("custody 1933 1945", input: written)
       == CommandResult { stdout: rows.replace("<stdin>:5", "<stdin>:3") }
+  })
+}
+
+// Checks that `parse` prints these owners as its one record. They're in JSON, less the white space.
+fn expect_owners(input: Str, owners: [Str]) {
+  stdout = json.pretty(`[{"owners":[` + owners.join(",") + "]}]") + "\n"
+  with_tool(() => {
+    expect run_command("parse", input: input) == CommandResult { stdout }
+  })
+}
+
+test "parse drops footnote marks after transfers and gaps" with scenarios {
+  expect_owners("Ann Lee, Paris, 1901;[1] Bob Ray, London.[2] Cy Dow, by 1950.[3]\n", [
+    `{"name":"Ann Lee","place":"Paris","acquired":{"when":{"year":1901}},"then":"direct"}`,
+    `{"name":"Bob Ray","place":"London","then":"possible_gap"}`,
+    `{"name":"Cy Dow","acquired":{"when":{"year":1950},"bound":"by"},"then":"end"}`,
+  ])
+}
+
+test "parse drops footnote marks after words, dates, notes and quotes" with scenarios {
+  expect_owners(
+    "Mrs. A. B. Lee [7], Paris[2], 1901?[3]-1910 (gift) [4][15]; \"Charles I\"[99].\n",
+    [
+      `{"name":"Mrs. A. B. Lee","place":"Paris","acquired":{"when":{"year":1901},"uncertain":true},`
+        + `"released":{"when":{"year":1910}},"notes":["gift"],"then":"direct"}`,
+      `{"name":"Charles I","then":"end"}`,
+    ],
+  )
+}
+
+test "an abbreviation keeps its period before a footnote mark" with scenarios {
+  expect_owners("Knoedler & Co.[1]; National Gallery, Washington, D.C. [2]\n", [
+    `{"name":"Knoedler & Co.","then":"direct"}`,
+    `{"name":"National Gallery","place":"Washington, D.C.","then":"end"}`,
+  ])
+}
+
+test "custody drops footnote marks" with scenarios {
+  file = """
+    Ann Lee, Paris, 1901;[1]
+    Bob Ray, Vienna, 1925-1936. [2] Cy Dow, by 1950.[3]
+
+    The artist[1]; Di Fox, 1920 [2].
+
+    """
+
+  rows = """
+    works.txt:1|gap|1936|1950|Bob Ray|Cy Dow
+    works.txt:4|clear|||Di Fox|
+
+    """
+
+  with_tool(() => {
+    scenarios.write_file("works.txt", file)
+    expect run_command("custody 1933 1945 works.txt") == custody_result(rows)
+  })
+}
+
+test "misplaced marks, other brackets and unclear periods are still mistakes" with scenarios {
+  (input, spot) = each(
+    ("Ann Lee, 1901; Bob Ray, 1950.\n[1] See the stock book.\n", "2:1"),
+    ("Ann Lee, 1901; Bob Ray, 1950.\n\n  [1] See the stock book.\n", "3:3"),
+    ("\u{feff}[1] Ann Lee.\n", "1:1"),
+    ("Ann[1]Lee, Paris.\n", "1:4"),
+    ("Claude Monet [1840-1926], Giverny.\n", "1:14"),
+    ("Charles I.[1] Oliver Cromwell.\n", "1:10"),
+    ("Ann Lee.[1]\n\nAnn Lee;[1]\nZoë[2]; Charles I.[3] Oliver Cromwell.\n", "4:18"),
+  )
+  with_tool(() => {
+    refused = run_command(each("parse", "custody 1933 1945"), input: input)
+    expect refused.exit_code == 1
+      and refused.stdout == ""
+      and refused.stderr.starts_with("<stdin>:{spot}: ")
+  })
+}
+
+test "write doesn't bring footnote marks back, and keeps text that looks like one" with scenarios {
+  with_tool(() => {
+    parsed = run_command("parse", input: `"Lot [1]"[2], Rome[3] (see [4]) [5].[6]`)
+    expect run_command("write", input: parsed.stdout)
+      == CommandResult { stdout: `"Lot [1]", Rome (see [4]).` + "\n" }
   })
 }

@@ -4,6 +4,7 @@ import unicode
 import ./date_prose
 import ./dates { Date }
 import ./enclosures { enclosed_bytes }
+import ./footnotes
 import ./mistakes { Mistake }
 import ./phrases { are_notes_next, notes_bytes }
 import ./spacing { has_moved_on }
@@ -139,22 +140,14 @@ fn read_owner(edit scanner: Scanner) -> Owner {
   Owner { name, name_notes, place, place_notes, acquired, released, notes, then }
 }
 
-pub fn read_paragraph(paragraph: Str) -> Timeline {
-  // No text crashes it or keeps it going forever.
+// Reads a paragraph that has had its footnote marks dropped.
+fn read_entries(paragraph: Str) -> Timeline {
+  proved require is_prose(paragraph)
   claim never panics
   claim terminates
-
   claim every timeline: Timeline {
     if paragraph == paragraph_bytes(timeline.owners) { succeeds and result == timeline }
   }
-
-  prove every timeline: Timeline {
-    if paragraph == paragraph_bytes(timeline.owners) { is_line(paragraph) }
-  } by {
-    paragraph_is_a_piece(timeline.owners)
-  }
-
-  refuse_control_characters(paragraph)
 
   var scanner = spacing.past(scan.new(paragraph)), owners = List<Owner>()
   while owners.last()?.then != :end {
@@ -173,4 +166,30 @@ pub fn read_paragraph(paragraph: Str) -> Timeline {
   }
 
   Timeline { owners }
+}
+
+pub fn read_paragraph(paragraph: Str) -> Timeline {
+  // No text crashes it or keeps it going forever.
+  claim never panics
+  claim terminates
+
+  claim every timeline: Timeline {
+    if paragraph == paragraph_bytes(timeline.owners) { succeeds and result == timeline }
+  }
+
+  prove every timeline: Timeline {
+    if paragraph == paragraph_bytes(timeline.owners) { is_line(paragraph) }
+  } by {
+    paragraph_is_a_piece(timeline.owners)
+  }
+
+  // This comes first, or dropping a mark could bring a carriage return and a line feed together.
+  refuse_control_characters(paragraph)
+
+  cuts = footnotes.find_cuts(paragraph)
+  if cuts.is_empty() { return read_entries(paragraph) }
+
+  read_entries(footnotes.without(paragraph, cuts)) catch mistake {
+    fail Mistake { ..mistake, at: footnotes.offset_before_cuts(mistake.at, cuts) }
+  }
 }

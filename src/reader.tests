@@ -73,6 +73,22 @@ test "text that needs protecting" {
   expect_mistake(each("Ann (a^\u{1b}).", "Ann Lee.^\r\rBob Ray."), :control_character)
 }
 
+test "a mistake after footnote marks is pointed to where it's written" {
+  expect_mistake("Zoë[1] Ray [2][3]; Charles I[4]^.[5] Bob.", :unclear_period)
+  expect_mistake("Ann[1], [2] ^99[3].", :bad_year)
+  expect_mistake(`Ann[1] (a)[2] (b^\c)[3].`, :bad_escape)
+  expect_mistake(each("Ann [1]^[a].", "Ann[1] ^[100].", "Ann ^[1[2]]."), :bare_character)
+  expect_mistake("Ann Lee [1]^", :no_last_period)
+  expect_mistake("Ann Lee[1] ^.", :space_before_period)
+  expect_mistake(`Ann Lee^. [1]"Bob".`, :no_space_after_period)
+  expect_mistake("Ann Lee.^\r[1]\nBob Ray.", :control_character)
+}
+
+test "a misplaced footnote mark isn't blamed on the period before it" {
+  expect_mistake("Museum, Washington, D.C.\n^[1] See the stock book.", :footnote_begins_line)
+  expect_mistake("Ann Lee, London.^[1]Bob Ray.", :footnote_runs_on)
+}
+
 // Scraps that the convention treats in different ways.
 table Scrap | text: Str {
   word      | "Lee"

@@ -14,6 +14,7 @@ test "prose in the standard form is written as it was, with no more quotes than 
     `"Ann \"Nan\" \\ Lee" (1\) first) (a (b) "c").`,
     `Charles I, London. Ann Lee, "Washington, D.C.". "Acme Co".`,
     `Ann Lee. "van Gogh", Paris (a), 1890. "& Sons", 1901. "Ltd. Editions" (b).`,
+    `"Ann [1]", "[2] Rome" (gift[3]) ([4]).`,
   )
   expect rewritten(paragraph) == paragraph
 }

@@ -147,6 +147,26 @@ pub fn with_slips(edit rng: Rng, take pieces: List<Text>, strays: Str) -> Text {
   changed.join("")
 }
 
+// Returns the pieces with footnote marks after some of them, and now and then a near miss.
+pub fn with_footnotes(edit rng: Rng, pieces: [Text]) -> List<Text> {
+  var marked = List<Text>()
+  for piece in pieces {
+    marked.push(piece)
+    while rng.below(8) == 0 {
+      marked.push(pick(edit rng, "|||| | | \t|\n"))
+      marked.push(
+        if rng.below(10) == 0 {
+          pick(edit rng, "[0]|[07]|[100]|[a]|[1, 2]|[1[2]]")
+        } else {
+          "[{1 + rng.below(99)}]"
+        }
+      )
+    }
+  }
+
+  marked
+}
+
 fn draw_date_near(edit rng: Rng, year: Int) -> Text {
   span = match rng.below(10) {
     0 => pick(edit rng, "19th century|20th century")

@@ -238,6 +238,43 @@ fn Model.entry(edit self) -> Owner {
   }
 }
 
+const footnote_marks: List<Text> = List.filled_by(99, index => "[{index + 1}]")
+
+// Returns the size of the quotes or the note that `rest` begins with, or else of its first
+// character. One that's unclosed or wrongly escaped takes in all the rest.
+fn protected_size(rest: Str, open: Char) -> Size {
+  if open is not '"' | '(' { return open.utf8_size() }
+
+  close = if open == '(' { ')' } else { '"' }
+  (size, content) = enclosure_in(rest, open, close)
+  is_empty = rest[1..].trim_start().starts_with("{close}")
+  if content is none and not is_empty { rest.size } else { size }
+}
+
+// Returns the offsets of the bytes that are left once the footnote marks have gone.
+fn offsets_kept(paragraph: Str) -> List<Size> {
+  var kept = List<Size>(), at = 0
+  while paragraph.decode_char(at) is some((c, _)) {
+    rest = paragraph[at..]
+    mark = footnote_marks.first_where(mark => rest.starts_with(mark)) else {
+      end = at + protected_size(rest, c)
+      for offset in at..end { kept.push(offset) }
+      at = end
+      continue
+    }
+
+    begins_line = paragraph[..at].split('\n').last()?.is_blank() == true
+    runs_on = rest.decode_char(mark.size) is some((next, _))
+      and unicode.category(next).label is "Lu" | "Ll" | "Lt" | "Lm" | "Lo" | "Nd"
+    if begins_line or runs_on { fail Refused { from: at, to: at } }
+
+    while paragraph[kept[kept.size - 1]] is ' ' | '\t' { _ = kept.pop() }
+    at += mark.size
+  }
+
+  kept
+}
+
 pub fn owners_in(paragraph: Str) -> List<Owner> {
   for (at, c) in unicode.char_indices(paragraph) {
     is_space = c is '\t' | '\n' or paragraph[at..].starts_with("\r\n")
@@ -246,7 +283,16 @@ pub fn owners_in(paragraph: Str) -> List<Owner> {
     }
   }
 
-  var model = Model { paragraph, tokens: tokens_of(paragraph) }, owners = List<Owner>()
-  while owners.last()?.then != :end { owners.push(model.entry()) }
+  kept = offsets_kept(paragraph)
+  text = kept.map(at => paragraph[at]).utf8_lossy()
+  origins = kept + [paragraph.size]
+
+  var model = Model { paragraph: text, tokens: tokens_of(text) }, owners = List<Owner>()
+  while owners.last()?.then != :end {
+    owners.push(model.entry() catch refused {
+      fail Refused { from: origins[refused.from], to: origins[refused.to] }
+    })
+  }
+
   owners
 }

@@ -1,3 +1,4 @@
+import json
 import random
 import ./convention
 import ./drawing
@@ -105,6 +106,7 @@ table Scrap | text: Str {
   escape    | `\`
   year      | "1901"
   accent    | "é"
+  footnote  | "[1]"
 }
 
 test "any text is read or refused at a spot inside it" (scraps: List<Scrap>) {
@@ -257,6 +259,50 @@ test "drawn text is read and refused just as the model has it" (seed: Int) {
 
   // The comparison would say little if the texts were all of one kind.
   expect 0 < accepted < 100
+}
+
+test "drawn text with footnote marks is read and refused just as the model has it" (seed: Int) {
+  var rng = random.new(seed), accepted = 0
+  for _ in 0..200 {
+    pieces = drawing.draw_paragraph(edit rng)
+    marked = drawing.with_footnotes(edit rng, pieces)
+    text = drawing.with_slips(edit rng, marked, " |\n|.|;|\"|(|)|\\|7|[|]|\r")
+    if compare_with_model(text) { accepted += 1 }
+  }
+
+  expect 0 < accepted < 200
+}
+
+fn timeline_in(paragraph: Str) -> Timeline? {
+  read_paragraph(paragraph) catch _ { none }
+}
+
+// This doesn't use the model, which would share a mistake in CONVENTION.md.
+test "a footnote mark never adds, hides or changes a transfer or a gap" (seed: Int) {
+  var rng = random.new(seed)
+  for _ in 0..10 {
+    text = drawing.draw_paragraph(edit rng).join("")
+    plain = timeline_in(text)
+    for (start, c) in unicode.char_indices(text) {
+      // A mark would take a space with it, and would spoil an escape.
+      if c.is_space() or c == '\\' { continue }
+
+      at = start + c.utf8_size()
+      marks = ["[42]", " [42]", "\t[7] [42]"][rng.below(3)]
+      marked = timeline_in("{text[..at]}{marks}{text[at..]}")
+      if marked is some(timeline) and json.encode(timeline).contains("[42]") {
+        // It's text in quotes or a note, where it may have filled an empty one.
+        if plain is some(expected) {
+          expect timeline.owners.map(owner => owner.then)
+            == expected.owners.map(owner => owner.then)
+        }
+      } else {
+        runs_on =
+          text.decode_char(at) is some((next, _)) and (unicode.is_letter(next) or next.is_digit())
+        expect marked == if runs_on { none } else { plain }
+      }
+    }
+  }
 }
 
 test "a period is read as the model has it, after each kind of word and between any others" {

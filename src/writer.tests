@@ -35,7 +35,7 @@ test "the check refuses prose that says something else" {
 // Everything that has a meaning in the convention, to build awkward names from.
 const scraps: List<Text> = """
   Lee Ann van J J. I. X D.C. Mrs. St. Co. Co Jr. Ltd. Ph.D. Mfg. & and , . ; ( ) " \\ - ? [ é 王
-  1901 March by until from c. \u{feff}
+  1901 March by until from c. \u{feff} [1]
   """.words()
   .map(word => "{word}")
 

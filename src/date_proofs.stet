@@ -245,3 +245,12 @@ pub proof fn dates_are_a_piece(acquired: Date?, released: Date?) {
   if acquired is some(first) { date_is_a_piece(first) }
   if released is some(last) { date_is_a_piece(last) }
 }
+
+proof fn date_is_plain(date: Date) { claim is_plain(date_bytes(date)) }
+
+pub proof fn dates_are_plain(acquired: Date?, released: Date?) {
+  claim is_plain(dates_bytes(acquired, released))
+
+  if acquired is some(first) { date_is_plain(first) }
+  if released is some(last) { date_is_plain(last) }
+}

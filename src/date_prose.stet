@@ -3,6 +3,7 @@ import scan { Scanner }
 import time
 import unicode
 import ./dates { Bound, Century, Date, Day, Decade, Span, Year }
+import ./footnotes { is_plain }
 import ./mistakes { Mistake, Problem }
 import ./spacing { after_blanks, has_moved_on, is_blank_next }
 import ./wording { is_piece }
@@ -15,6 +16,7 @@ const lower_case = ascii_set_where(c => c is 'a'..='z')
 fn is_at_digit(scanner: Scanner) -> Bool { scanner.peek_byte() is some('0'..='9') }
 
 fn eat_bound(edit scanner: Scanner) -> Bound? {
+  claim scanner.text == (old scanner).text
   claim has_moved_on(old scanner.rest, scanner.rest)
   spec rest = old scanner.rest.bytes
   claim if result is none {
@@ -37,6 +39,7 @@ fn eat_bound(edit scanner: Scanner) -> Bound? {
 }
 
 fn eat_circa(edit scanner: Scanner) -> Bool {
+  claim scanner.text == (old scanner).text
   claim has_moved_on(old scanner.rest, scanner.rest)
   spec rest = old scanner.rest.bytes
   claim if not rest.starts_with("c") { not result and scanner.rest == rest }
@@ -51,6 +54,7 @@ fn eat_circa(edit scanner: Scanner) -> Bool {
 }
 
 fn eat_month(edit scanner: Scanner) -> time.Month? {
+  claim scanner.text == (old scanner).text
   claim has_moved_on(old scanner.rest, scanner.rest)
   claim if result is some(month) {
     (old scanner.rest).starts_with(month_bytes(month))
@@ -139,6 +143,8 @@ fn finish_day(edit scanner: Scanner, month: time.Month, day: Int?, day_at: Size)
 
 // Reads the rest of "March 1901" or "March 5, 1901".
 fn read_after_month(edit scanner: Scanner, month: time.Month) -> Span {
+  claim if fails Mistake(mistake) { mistake.at <= (old scanner).text.size }
+  claim if succeeds { scanner.text == (old scanner).text }
   claim if succeeds { has_moved_on(old scanner.rest, scanner.rest) }
   claim every year: Year {
     if is_number_next(old scanner.rest, year) {
@@ -160,6 +166,8 @@ fn read_after_month(edit scanner: Scanner, month: time.Month) -> Span {
 }
 
 fn read_span(edit scanner: Scanner) -> Span {
+  claim if fails Mistake(mistake) { mistake.at <= (old scanner).text.size }
+  claim if succeeds { scanner.text == (old scanner).text }
   claim if succeeds { has_moved_on(old scanner.rest, scanner.rest) }
   claim every span: Span {
     if is_span_next(old scanner.rest, span) {
@@ -203,6 +211,8 @@ fn read_span(edit scanner: Scanner) -> Span {
 }
 
 fn read_date(edit scanner: Scanner) -> Date {
+  claim if fails Mistake(mistake) { mistake.at <= (old scanner).text.size }
+  claim if succeeds { scanner.text == (old scanner).text }
   claim if succeeds { has_moved_on(old scanner.rest, scanner.rest) }
   claim every date: Date {
     if is_date_next(old scanner.rest, date) {
@@ -286,6 +296,8 @@ fn eat_link(edit scanner: Scanner) -> Bool {
 // Returns when the owner acquired the work, and when they released it.
 pub fn read_dates(edit scanner: Scanner) -> (Date?, Date?) {
   claim never panics
+  claim if fails Mistake(mistake) { mistake.at <= (old scanner).text.size }
+  claim if succeeds { scanner.text == (old scanner).text }
   claim if succeeds { has_moved_on(old scanner.rest, scanner.rest) }
   claim if succeeds {
     result != (none, none) and not dates.runs_backward(result.0, result.1)

@@ -38,6 +38,8 @@ spec fn reading(
   is_escaped: Bool,
   content: [u8],
 ) -> Found? {
+  claim if result is some(found) { 0 <= found.bytes_left < rest.size }
+
   byte = rest.first() else return none
   if is_escaped and not is_special(enclosure, byte) { return none }
   if is_escaped {
@@ -103,6 +105,22 @@ proof fn is_found(enclosure: Enclosure, source: [u8], content: [u8]) {
     nests = is_balanced(enclosure, content, 0)
     reading_undoes_escaping(enclosure, content, nests, source[size..], 0, [])
   }
+}
+
+// The size of the enclosure that `rest` begins with, or of all of `rest` if that's faulty.
+pub spec fn extent(enclosure: Enclosure, rest: [u8]) -> Int {
+  require rest.size > 0
+  claim 1 <= result <= rest.size
+
+  found = reading(enclosure, rest[1..], 0, false, []) else return rest.size
+  rest.size - found.bytes_left
+}
+
+pub proof fn extent_of_enclosed(enclosure: Enclosure, content: [u8], later: [u8]) {
+  spec written = enclosed_bytes(enclosure, content)
+  claim extent(enclosure, written + later) == written.size
+
+  is_found(enclosure, written + later, content)
 }
 
 pub proof fn enclosing_keeps_a_line(enclosure: Enclosure, content: [u8]) {

@@ -22,6 +22,7 @@ pub fn Enclosure.read(self, source: [u8], start: Size) -> (List<u8>, Size) {
   require start < source.size
   spec expected = reading(self, source[start + 1..], 0, false, [])
   claim succeeds == (expected is not none)
+  claim if fails Mistake(mistake) { mistake.at < source.size }
   claim if succeeds {
     expected is some(found)
       and result.0 == found.content

@@ -1,12 +1,18 @@
 // Footnote marks, such as [1], which are dropped from a paragraph before it's read.
 import unicode
-import ./enclosures { Enclosure }
+import ./enclosures { Enclosure, enclosed_bytes }
 import ./mistakes { Mistake }
+import ./wording { is_prose }
+
+part footnote_proofs
 
 const indent = ascii_set(" \t")
 
 // Returns the size of the mark that `rest` begins with.
 fn mark_size(rest: [u8]) -> Size? {
+  claim if result is some(size) { size <= rest.size and is_mark(rest[..size]) }
+  claim (result is not none) == is_mark_next(rest)
+
   match rest {
     ['[', '1'..='9', ']', ..] => 3
     ['[', '1'..='9', '0'..='9', ']', ..] => 4
@@ -18,6 +24,7 @@ fn mark_size(rest: [u8]) -> Size? {
 // or a note is text, or a timeline that has such text couldn't be written.
 fn step_size(rest: [u8]) -> Size {
   require rest.size > 0
+  claim result == next_step(rest)
 
   enclosure: Enclosure = match rest[0] {
     '"' => :quotes
@@ -34,6 +41,9 @@ fn step_size(rest: [u8]) -> Size {
 pub data Cut { start: Size, end: Size }
 
 fn cut_for(paragraph: Str, at: Size, end: Size) -> Cut {
+  proved require at <= end <= paragraph.size and is_mark(paragraph.bytes[at..end])
+  claim if succeeds { is_cut(paragraph, result) and result.end == end }
+
   before = paragraph[..at].trim_end_chars(indent)
   if before.is_empty() or before.ends_with("\n") {
     fail Mistake { at, problem: :footnote_begins_line }
@@ -48,11 +58,21 @@ fn cut_for(paragraph: Str, at: Size, end: Size) -> Cut {
 
 // Returns a cut for each mark, in order. `paragraph` has to begin at the start of a line.
 pub fn find_cuts(paragraph: Str) -> List<Cut> {
+  claim never panics
+  claim terminates
+  claim if succeeds { are_cuts(paragraph, result) }
+  claim if is_unmarked(paragraph) { succeeds and result.is_empty() }
+
   // Most paragraphs have no brackets, and needn't have their quotes and notes read twice.
   if not paragraph.has('[') { return [] }
 
   var cuts = List<Cut>(), at = 0
   while at < paragraph.size {
+    decreases paragraph.size - at
+    invariant 0 <= at <= paragraph.size and are_cuts(paragraph, cuts)
+    invariant if cuts.last() is some(cut) { cut.end <= at }
+    invariant if is_unmarked(paragraph) { cuts.is_empty() and is_unmarked(paragraph.bytes[at..]) }
+
     if mark_size(paragraph.bytes[at..]) is some(size) {
       cuts.push(cut_for(paragraph, at, at + size))
       at += size
@@ -65,8 +85,21 @@ pub fn find_cuts(paragraph: Str) -> List<Cut> {
 }
 
 pub fn without(paragraph: Str, cuts: [Cut]) -> Text {
+  proved require are_cuts(paragraph, cuts)
+  claim never panics
+  claim if is_prose(paragraph) { is_prose(result) }
+  claim result.size == paragraph.size - size_of(cuts)
+
+  // No period, semicolon, letter or line break is lost, added or moved past another.
+  claim substance(result) == substance(paragraph)
+
   var text = "", from = 0
-  for cut in cuts {
+  for index, cut in cuts {
+    invariant from == if index == 0 { 0 } else { cuts[index - 1].end }
+    invariant text.size == from - size_of(cuts[..index])
+    invariant if is_prose(paragraph) { is_prose(text) }
+    invariant substance(text) == substance(paragraph.bytes[..from])
+
     text.add(paragraph[from..cut.start])
     from = cut.end
   }
@@ -78,8 +111,15 @@ pub fn without(paragraph: Str, cuts: [Cut]) -> Text {
 // Turns an offset into the text without its marks into one into the paragraph. Where a mark was
 // dropped, that's just after it.
 pub fn offset_before_cuts(offset: Size, cuts: [Cut]) -> Size {
+  proved require every cut in cuts { cut.start <= cut.end }
+  proved require offset + size_of(cuts) <= Size.largest()
+  claim never panics
+  claim result <= offset + size_of(cuts)
+
   var at = offset
-  for cut in cuts {
+  for index, cut in cuts {
+    invariant at <= offset + size_of(cuts[..index])
+
     if cut.start <= at { at += cut.end - cut.start }
   }
 

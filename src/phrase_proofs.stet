@@ -32,3 +32,14 @@ pub proof fn notes_are_a_piece(notes: [Phrase]) {
     enclosures.enclosing_keeps_a_line(:parentheses, note)
   }
 }
+
+pub proof fn notes_are_passed_over(notes: [Phrase], later: [u8]) {
+  claim footnotes.is_passed_over(notes_bytes(notes), later)
+
+  if notes.first() is some(note) {
+    after_note = notes_bytes(notes[1..]) + later
+    footnotes.plain_is_passed_over(" ", enclosed_bytes(:parentheses, note) + after_note)
+    footnotes.enclosed_is_passed_over(:parentheses, note, after_note)
+    notes_are_passed_over(notes[1..], later)
+  }
+}

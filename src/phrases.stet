@@ -2,6 +2,7 @@
 import scan { Scanner }
 import ./date_prose
 import ./enclosures { Enclosure, enclosed_bytes }
+import ./footnotes
 import ./mistakes { Mistake, Problem }
 import ./periods { Next, Position }
 import ./spacing { has_moved_on }
@@ -41,6 +42,8 @@ fn read_enclosed(edit scanner: Scanner, enclosure: Enclosure) -> Phrase {
   require scanner.peek_byte() == enclosure.open
   proved require is_prose(scanner.rest)
   claim never panics
+  claim if fails Mistake(mistake) { mistake.at <= (old scanner).text.size }
+  claim if succeeds { scanner.text == (old scanner).text }
   claim if succeeds {
     has_moved_on(old scanner.rest, scanner.rest) and scanner.rest.size < old scanner.rest.size
   }
@@ -105,6 +108,8 @@ fn position_after(previous: Str?) -> Position {
 fn read_word(edit scanner: Scanner, is_in_name: Bool, previous: Str?) -> Text {
   proved require is_prose(scanner.rest) and is_at_word(scanner)
   claim never panics
+  claim if fails Mistake(mistake) { mistake.at <= (old scanner).text.size }
+  claim if succeeds { scanner.text == (old scanner).text }
   claim if succeeds {
     is_tidy_line(result)
       and has_moved_on(old scanner.rest, scanner.rest)
@@ -136,12 +141,15 @@ fn read_word(edit scanner: Scanner, is_in_name: Bool, previous: Str?) -> Text {
 fn read_bare(edit scanner: Scanner, is_in_name: Bool) -> Phrase {
   proved require is_prose(scanner.rest) and is_at_word(scanner)
   claim never panics
+  claim if fails Mistake(mistake) { mistake.at <= (old scanner).text.size }
+  claim if succeeds { scanner.text == (old scanner).text }
   claim if succeeds { has_moved_on(old scanner.rest, scanner.rest) }
 
   var word = read_word(edit scanner, is_in_name, none)
   var text = word
   loop {
     decreases scanner.rest.size
+    invariant scanner.text == (old scanner).text
     invariant has_moved_on(old scanner.rest, scanner.rest) and is_tidy_line(text)
 
     var ahead = spacing.past(scanner)
@@ -165,6 +173,8 @@ fn read_bare(edit scanner: Scanner, is_in_name: Bool) -> Phrase {
 pub fn read_name(edit scanner: Scanner) -> Phrase {
   proved require is_prose(scanner.rest)
   claim never panics
+  claim if fails Mistake(mistake) { mistake.at <= (old scanner).text.size }
+  claim if succeeds { scanner.text == (old scanner).text }
   claim if succeeds { has_moved_on(old scanner.rest, scanner.rest) }
   claim every original: Phrase {
     if (old scanner.rest).starts_with(enclosed_bytes(:quotes, original)) {
@@ -182,6 +192,8 @@ pub fn read_name(edit scanner: Scanner) -> Phrase {
 fn read_place_part(edit scanner: Scanner) -> Phrase {
   proved require is_prose(scanner.rest)
   claim never panics
+  claim if fails Mistake(mistake) { mistake.at <= (old scanner).text.size }
+  claim if succeeds { scanner.text == (old scanner).text }
   claim if succeeds { has_moved_on(old scanner.rest, scanner.rest) }
   claim every original: Phrase {
     if (old scanner.rest).starts_with(enclosed_bytes(:quotes, original)) {
@@ -204,6 +216,8 @@ fn read_place_part(edit scanner: Scanner) -> Phrase {
 pub fn read_place(edit scanner: Scanner) -> Phrase {
   proved require is_prose(scanner.rest)
   claim never panics
+  claim if fails Mistake(mistake) { mistake.at <= (old scanner).text.size }
+  claim if succeeds { scanner.text == (old scanner).text }
   claim if succeeds { has_moved_on(old scanner.rest, scanner.rest) }
   claim every original: Phrase {
     if is_place_next(old scanner.rest, original) {
@@ -216,6 +230,7 @@ pub fn read_place(edit scanner: Scanner) -> Phrase {
   var place: Text = read_place_part(edit scanner)
   loop {
     decreases scanner.rest.size
+    invariant scanner.text == (old scanner).text
     invariant has_moved_on(old scanner.rest, scanner.rest)
     invariant every original: Phrase {
       if is_place_next(old scanner.rest, original) {
@@ -233,6 +248,8 @@ pub fn read_place(edit scanner: Scanner) -> Phrase {
 pub fn read_notes(edit scanner: Scanner) -> List<Phrase> {
   proved require is_prose(scanner.rest)
   claim never panics
+  claim if fails Mistake(mistake) { mistake.at <= (old scanner).text.size }
+  claim if succeeds { scanner.text == (old scanner).text }
   claim if succeeds { has_moved_on(old scanner.rest, scanner.rest) }
   claim every originals: List<Phrase> {
     if are_notes_next(old scanner.rest, originals) {
@@ -243,6 +260,7 @@ pub fn read_notes(edit scanner: Scanner) -> List<Phrase> {
   var notes = List<Phrase>()
   while spacing.past(scanner).rest.starts_with("(") {
     decreases scanner.rest.size
+    invariant scanner.text == (old scanner).text
     invariant has_moved_on(old scanner.rest, scanner.rest)
     invariant every originals: List<Phrase> {
       if are_notes_next(old scanner.rest, originals) {

@@ -66,6 +66,8 @@ fn read_mark(edit scanner: Scanner) -> Then {
 fn read_owner(edit scanner: Scanner) -> Owner {
   proved require is_prose(scanner.rest)
   claim never panics
+  claim if fails Mistake(mistake) { mistake.at <= (old scanner).text.size }
+  claim if succeeds { scanner.text == (old scanner).text }
   claim if succeeds {
     has_moved_on(old scanner.rest, scanner.rest) and scanner.rest.size < old scanner.rest.size
   }
@@ -145,6 +147,7 @@ fn read_entries(paragraph: Str) -> Timeline {
   proved require is_prose(paragraph)
   claim never panics
   claim terminates
+  claim if fails Mistake(mistake) { mistake.at <= paragraph.size }
   claim every timeline: Timeline {
     if paragraph == paragraph_bytes(timeline.owners) { succeeds and result == timeline }
   }
@@ -152,7 +155,7 @@ fn read_entries(paragraph: Str) -> Timeline {
   var scanner = spacing.past(scan.new(paragraph)), owners = List<Owner>()
   while owners.last()?.then != :end {
     decreases scanner.rest.size
-    invariant is_prose(scanner.rest)
+    invariant scanner.text == paragraph and is_prose(scanner.rest)
     invariant every at in 0..owners.size - 1 { owners[at].then != :end }
     invariant every timeline: Timeline {
       if paragraph == paragraph_bytes(timeline.owners) {
@@ -173,14 +176,20 @@ pub fn read_paragraph(paragraph: Str) -> Timeline {
   claim never panics
   claim terminates
 
+  // A mistake is never pointed to beyond the end of its paragraph.
+  claim if fails Mistake(mistake) { mistake.at <= paragraph.size }
+
   claim every timeline: Timeline {
     if paragraph == paragraph_bytes(timeline.owners) { succeeds and result == timeline }
   }
 
   prove every timeline: Timeline {
-    if paragraph == paragraph_bytes(timeline.owners) { is_line(paragraph) }
+    if paragraph == paragraph_bytes(timeline.owners) {
+      is_line(paragraph) and footnotes.is_unmarked(paragraph)
+    }
   } by {
     paragraph_is_a_piece(timeline.owners)
+    paragraph_is_unmarked(timeline.owners)
   }
 
   // This comes first, or dropping a mark could bring a carriage return and a line feed together.

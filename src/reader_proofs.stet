@@ -127,3 +127,41 @@ proof fn paragraph_is_a_piece(owners: [Owner]) {
     paragraph_is_a_piece(owners[1..])
   }
 }
+
+proof fn place_is_passed_over(owner: Owner, later: [u8]) {
+  claim footnotes.is_passed_over(place_bytes(owner), later)
+
+  if owner.place is some(place) {
+    from_notes = notes_bytes(owner.place_notes) + later
+    footnotes.plain_is_passed_over(", ", enclosed_bytes(:quotes, place) + from_notes)
+    footnotes.enclosed_is_passed_over(:quotes, place, from_notes)
+    phrases.notes_are_passed_over(owner.place_notes, later)
+  }
+}
+
+proof fn entry_is_passed_over(owner: Owner, later: [u8]) {
+  claim footnotes.is_passed_over(entry_bytes(owner), later)
+
+  // Each part is, from the last to the first.
+  from_mark = mark_bytes(owner.then) + later
+  from_notes = notes_bytes(owner.notes) + from_mark
+  from_dates = dates_part_bytes(owner) + from_notes
+  from_place = place_bytes(owner) + from_dates
+  footnotes.plain_is_passed_over(mark_bytes(owner.then), later)
+  phrases.notes_are_passed_over(owner.notes, from_mark)
+  date_prose.dates_are_plain(owner.acquired, owner.released)
+  footnotes.plain_is_passed_over(dates_part_bytes(owner), from_notes)
+  place_is_passed_over(owner, from_dates)
+  phrases.notes_are_passed_over(owner.name_notes, from_place)
+  footnotes.enclosed_is_passed_over(:quotes, owner.name, notes_bytes(owner.name_notes) + from_place)
+}
+
+// So the reader drops nothing from it, whatever its names and notes hold.
+proof fn paragraph_is_unmarked(owners: [Owner]) {
+  claim footnotes.is_unmarked(paragraph_bytes(owners))
+
+  if owners.first() is some(owner) {
+    entry_is_passed_over(owner, paragraph_bytes(owners[1..]))
+    paragraph_is_unmarked(owners[1..])
+  }
+}

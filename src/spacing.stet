@@ -28,6 +28,7 @@ pub fn skip(edit scanner: Scanner) -> Bool {
 
 // Consumes `word` and the white space after it, but only if there is some.
 pub fn eat_word(edit scanner: Scanner, word: Str) -> Bool {
+  claim scanner.text == (old scanner).text
   spec rest = old scanner.rest.bytes
   claim result == (rest.starts_with(word) and is_blank_next(rest[word.size..]))
   claim scanner.rest == if result { after_blanks(rest[word.size..]) } else { rest }

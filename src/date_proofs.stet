@@ -251,6 +251,7 @@ proof fn date_is_plain(date: Date) { claim is_plain(date_bytes(date)) }
 pub proof fn dates_are_plain(acquired: Date?, released: Date?) {
   claim is_plain(dates_bytes(acquired, released))
 
+  // Each date is, and so are the words that link them.
   if acquired is some(first) { date_is_plain(first) }
   if released is some(last) { date_is_plain(last) }
 }

@@ -94,9 +94,7 @@ pub fn without(paragraph: Str, cuts: [Cut]) -> Text {
   claim substance(result) == substance(paragraph)
 
   var text = "", from = 0
-  for index, cut in cuts {
-    invariant from == if index == 0 { 0 } else { cuts[index - 1].end }
-    invariant text.size == from - size_of(cuts[..index])
+  for cut in cuts {
     invariant if is_prose(paragraph) { is_prose(text) }
     invariant substance(text) == substance(paragraph.bytes[..from])
 

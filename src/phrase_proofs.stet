@@ -38,7 +38,6 @@ pub proof fn notes_are_passed_over(notes: [Phrase], later: [u8]) {
 
   if notes.first() is some(note) {
     after_note = notes_bytes(notes[1..]) + later
-    footnotes.plain_is_passed_over(" ", enclosed_bytes(:parentheses, note) + after_note)
     footnotes.enclosed_is_passed_over(:parentheses, note, after_note)
     notes_are_passed_over(notes[1..], later)
   }

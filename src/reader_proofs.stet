@@ -133,7 +133,6 @@ proof fn place_is_passed_over(owner: Owner, later: [u8]) {
 
   if owner.place is some(place) {
     from_notes = notes_bytes(owner.place_notes) + later
-    footnotes.plain_is_passed_over(", ", enclosed_bytes(:quotes, place) + from_notes)
     footnotes.enclosed_is_passed_over(:quotes, place, from_notes)
     phrases.notes_are_passed_over(owner.place_notes, later)
   }

@@ -115,6 +115,10 @@ footnote mark that's inside it, so "(probably[1])" raises no doubt, though "(pro
   whatever is inside it or after it.
 - No paragraph can crash its reader or keep it going forever. That doesn't cover reading files or
   JSON, or printing errors, and no proof covers running out of memory.
+- Only footnote marks, and spaces and tabs just before them, are dropped from a paragraph before
+  it's read. So dropping them never loses, adds or reorders a period, a semicolon or a letter. A
+  paragraph with no mark outside its quotes and notes has nothing dropped, and gets no error about
+  one. That every mark is found, and that the misplaced ones are refused, are only tested.
 - At the end of an entry, a semicolon and nothing else is a direct transfer, and only a period is a
   gap or the end. Finding the end of an unquoted name or place is only tested.
 - A word that's classed as an abbreviation is never followed by a gap, and a full word never keeps
@@ -143,10 +147,12 @@ footnote mark that's inside it, so "(probably[1])" raises no doubt, though "(pro
 **Only tested**
 - That the program follows CONVENTION.md in what it accepts, what it refuses and where its errors
   point. The tests compare it with a second, plain reader that's written from that document and
-  shares only its types with the program (src/*_model.tests). They use drawn text with slips in it,
-  each kind of word between each kind of neighbor, and what `write` writes.
+  shares only its types with the program (src/*_model.tests). They use drawn text with slips and
+  footnote marks in it, each kind of word between each kind of neighbor, and what `write` writes.
 - That no gap is invented after a listed abbreviation, or hidden after a finished name. These tests
   don't use the second reader, since it would share a mistake in CONVENTION.md.
+- That a footnote mark after a word, a date, a note or punctuation leaves the transfers and gaps as
+  they were, unless it's refused. This test doesn't use the second reader either.
 - That its word lists are those in CONVENTION.md, which the tests read them from.
 - That `write` adds few quotes, and never has to quote everything.
 - The rest of `custody`: each finding's years, the owners that a `conflict` names, when there's a

@@ -104,41 +104,53 @@ So can one whose gap is hidden by a name that needed quotes, as described above.
 footnote mark that's inside it, so "(probably[1])" raises no doubt, though "(probably)[1]" does.
 
 ## How sure it is
-**Proved**
-- Every timeline is written as a paragraph that's read back as the same timeline, and writing it
-  never crashes or goes on forever. `write` first tries a paragraph with few quotes, and keeps it if
-  it reads back. Otherwise it quotes every name and place, which is proved to read back. Joining
-  paragraphs into a file, and cutting a file into paragraphs, are only tested.
-- An owner's dates, in the spelling that `write` uses, are taken for dates and read back the same,
-  so a doubt stays a doubt. The other spellings are only tested.
-- Any text that's written in quotes or as a note is read back whole, up to its own closing mark,
-  whatever is inside it or after it.
-- No paragraph can crash its reader or keep it going forever. That doesn't cover reading files or
-  JSON, or printing errors, and no proof covers running out of memory.
-- Only footnote marks, and spaces and tabs just before them, are dropped from a paragraph before
-  it's read. So dropping them never loses, adds or reorders a period, a semicolon or a letter. A
-  paragraph with no mark outside its quotes and notes has nothing dropped, and gets no error about
-  one. That every mark is found, and that the misplaced ones are refused, are only tested.
-- At the end of an entry, a semicolon and nothing else is a direct transfer, and only a period is a
-  gap or the end. Finding the end of an unquoted name or place is only tested.
-- A word that's classed as an abbreviation is never followed by a gap, and a full word never keeps
-  a period except before a comma. In a place, only a prefix such as `St.` runs on into what could be
-  the next owner. Classing a word and its neighbors, and acting on the answer, are only tested.
-- The JSON that `parse` prints decodes to the same timelines, doubts about dates included, by the
-  strict decoder that `write` uses. That rests on the check below.
-- Two dates are never counted as running backward if either has `c.` or `?`, if the first has
-  `before` or `by`, if the second has `after`, or if their spans have days that are in order. That
-  the backward ones are refused is only tested.
-- No result is printed unless the whole conversion has succeeded, and it doesn't succeed if any
-  paragraph or file was refused.
-- These hold for the findings that `custody` works out from a timeline. Telling whether an owner is
-  in doubt, and printing the findings as rows, are only tested.
-  - A record is `clear` only if, however its vague dates are read, the owner that's named isn't in
-    doubt and had the work for the whole span.
-  - No transfer or gap is left out if the dates could be read so that it touches the span.
-  - A record gets a `conflict`, and nothing else, just when no choice of years puts its dates in
-    order.
-  - Widening the span never loses a finding, other than `clear`.
+**Proved about writing and reading back**
+- Every timeline is written as a paragraph that's read back as the same timeline. So an uncertain
+  date stays uncertain, and nothing that `write` puts in quotes or a note can end it early.
+  Spellings that `write` doesn't use, such as `ca. 1650`, are only tested.
+- `write` reads the JSON that `parse` prints as the same timelines. That rests on the check
+  under "Checked on every run".
+- Reading or writing a paragraph never crashes or goes on forever, unless memory runs out. That
+  isn't proved for the rest of the program, such as reading JSON, printing errors or `custody`.
+
+**Proved about reading prose**
+
+These hold for single steps of the reader. That the steps together read your own prose rightly is
+only tested. That includes telling an abbreviation from a full word, and finding where an unquoted
+name or place ends, so some names still need quotes, as described above.
+- After an owner's entry, a semicolon is always a direct transfer, and a period that's accepted is a
+  gap or the end of the record. Nothing else makes a transfer or a gap.
+- A word that's taken for an abbreviation is never followed by a gap. One that's taken for a full
+  word never keeps a period, except before a comma.
+- A place never runs on past a period into what could be the next owner, except after a prefix such
+  as `St.`
+- Only `[1]` to `[99]` are taken for footnote marks, and dropping them never loses, adds or reorders
+  a period, a semicolon or a letter. It's only tested that other digits and spaces are left alone,
+  that every mark is found, and that the misplaced ones are refused.
+- A paragraph with no footnote mark outside its quotes and notes has nothing dropped, and gets no
+  error about one.
+- An owner's own two dates are never refused as running backward if they could be in order: if
+  either has `c.` or `?`, if the first has `before` or `by`, if the second has `after`, or if some
+  day of the first is no later than some day of the second. That the backward ones are refused is
+  only tested.
+
+**Proved about `custody`**
+- A record is `clear` only if, however its vague dates are read, the owner that's named isn't in
+  doubt and had the work for the whole span. This assumes that a last owner with no parting date
+  still has it, so `Ann Lee, 1650.` is `clear` for 1933 to 1945. It also assumes that a first owner
+  called `the artist` always had it.
+- No transfer or gap is left out if the dates could be read so that it touches the span.
+- A record gets a `conflict`, and nothing else, just when no choice of years puts its dates in order.
+- Widening the span never loses a finding, other than `clear`.
+
+These count in whole years, and ignore any date that has `c.` or `?` or belongs to an owner in
+doubt. So `Ann Lee, 1901-1950; Bob Ray (?), 1940.` has no `conflict`, and is `clear` for
+1933 to 1945. Telling whether an owner is in doubt, and printing the rows, are only tested.
+
+**Proved about a whole run**
+- No result is printed if a mistake was found in any paragraph or JSON file. It's only tested that a
+  file that can't be read stops the run, that files are cut into paragraphs and joined up rightly,
+  and that every record reaches the output, in order.
 
 **Checked on every run**
 - `parse` stops without printing anything if indenting its JSON has left half of a surrogate pair

@@ -390,3 +390,24 @@ test "write doesn't bring footnote marks back, and keeps text that looks like on
       == CommandResult { stdout: `"Lot [1]", Rome (see [4]).` + "\n" }
   })
 }
+
+// Checks that the input is refused at `spot`, with a message that has `advice` in it.
+fn expect_refusal(command: Str, input: Str, spot: Str, advice: Str) {
+  with_tool(() => {
+    refused = run_command(command, input: input)
+    expect refused.exit_code == 1 and refused.stdout == ""
+
+    message = refused.stderr.cut('\n').0
+    expect message.starts_with("<stdin>:{spot}: ") and message.contains(advice)
+  })
+}
+
+test "a list of footnote marks is refused at its punctuation" with scenarios {
+  (input, spot) = each(
+    ("Ann Lee, 1901; Bob Ray, Vienna.[1],[2] Cy Dow, 1950.\n", "1:35"),
+    ("Ann Lee, Paris;[1]-[3] Bob Ray.\n", "1:19"),
+    ("Ann Lee, Paris;[1] - [3] Bob Ray.\n", "1:20"),
+    ("Ann Lee[1],[2] Paris.\n", "1:11"),
+  )
+  expect_refusal(each("custody 1933 1945", "parse"), input, spot, "[1][2]")
+}

@@ -147,7 +147,14 @@ pub fn with_slips(edit rng: Rng, take pieces: List<Text>, strays: Str) -> Text {
   changed.join("")
 }
 
-// Returns the pieces with footnote marks after some of them, and now and then a near miss.
+// What a catalogue might put between two footnote marks.
+pub fn draw_list_separator(edit rng: Rng) -> Text {
+  spaces = "||| | \t|\n|\r\n "
+  pick(edit rng, spaces) + pick(edit rng, ",|-|–|/|&") + pick(edit rng, spaces)
+}
+
+// Returns the pieces with footnote marks after some of them, and now and then a list or a near
+// miss.
 pub fn with_footnotes(edit rng: Rng, pieces: [Text]) -> List<Text> {
   var marked = List<Text>()
   for piece in pieces {
@@ -161,6 +168,7 @@ pub fn with_footnotes(edit rng: Rng, pieces: [Text]) -> List<Text> {
           "[{1 + rng.below(99)}]"
         }
       )
+      if rng.below(20) == 0 { marked.append([draw_list_separator(edit rng), "[2]"]) }
     }
   }
 

@@ -251,6 +251,14 @@ fn protected_size(rest: Str, open: Char) -> Size {
   if content is none and not is_empty { rest.size } else { size }
 }
 
+// Whether `rest` begins with "a comma, a dash, a slash or `&`" that stands alone before a mark.
+fn goes_on_with_list(rest: Str) -> Bool {
+  [",", "-", "–", "/", "&"].any(separator => {
+    after = rest.strip_prefix(separator) else return false
+    footnote_marks.any(mark => after.trim_start().starts_with(mark))
+  })
+}
+
 // Returns the offsets of the bytes that are left once the footnote marks have gone.
 fn offsets_kept(paragraph: Str) -> List<Size> {
   var kept = List<Size>(), at = 0
@@ -267,6 +275,11 @@ fn offsets_kept(paragraph: Str) -> List<Size> {
     runs_on = rest.decode_char(mark.size) is some((next, _))
       and unicode.category(next).label is "Lu" | "Ll" | "Lt" | "Lm" | "Lo" | "Nd"
     if begins_line or runs_on { fail Refused { from: at, to: at } }
+
+    sequel = rest[mark.size..].trim_start()
+    if goes_on_with_list(sequel) {
+      fail Refused { from: paragraph.size - sequel.size, to: paragraph.size - sequel.size }
+    }
 
     while paragraph[kept[kept.size - 1]] is ' ' | '\t' { _ = kept.pop() }
     at += mark.size

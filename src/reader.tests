@@ -305,6 +305,24 @@ test "a footnote mark never adds, hides or changes a transfer or a gap" (seed: I
   }
 }
 
+// Nor does this. Whatever joins a list of marks belongs to them, and never to the record.
+test "a list of footnote marks leaves nothing behind, wherever it stands" (seed: Int) {
+  var rng = random.new(seed)
+  for _ in 0..20 {
+    text = drawing.draw_paragraph(edit rng).join("")
+    plain = timeline_in(text) else continue
+    for (start, c) in unicode.char_indices(text) {
+      at = start + c.utf8_size()
+      marks = "[42]{drawing.draw_list_separator(edit rng)}[43]"
+      marked = timeline_in("{text[..at]}{marks}{text[at..]}") else continue
+
+      is_kept_as_text = json.encode(marked).contains(wording.tidy(marks))
+      expect is_kept_as_text or marked == plain
+      expect marked.owners.map(owner => owner.then) == plain.owners.map(owner => owner.then)
+    }
+  }
+}
+
 test "a period is read as the model has it, after each kind of word and between any others" {
   set_time_limit(120s)
   opening = each("", "Ann Lee, ")

@@ -34,6 +34,10 @@ Two kinds of mark are errors:
 - One that begins a line, with or without an indent, since that's how a footnote's own text begins.
 - One with a letter or a digit of any script straight after it, as in `Ann[1]Lee` or `1901;[1]Bob`.
 
+So is a comma, a dash (`-` or `–`), a slash or `&` that stands alone between two marks, with or
+without white space, as in `[1],[2]` or `[1] - [3]`. Write `[1][2]`. That holds even where the
+record could use the punctuation, as in `Ann Lee[1],[2] Paris`.
+
 Anything else in square brackets, such as `[1840-1926]`, `[a]`, `[1, 2]` or `[100]`, isn't a mark,
 and is only allowed inside quotes or a note. In those, `[1]` is text like any other and is kept, as
 in `"Lot [1]"` or `(see [1])`.

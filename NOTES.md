@@ -33,8 +33,8 @@ CONVENTION.md is the full statement of the prose and of the timeline format.
 - An error's column counts characters, from 1. Its column and its excerpt are those of the file as
   it's written, footnote marks included. A missing last period is pointed to after any last marks.
 - A paragraph's one reported mistake is a control character if it has any, or else its first
-  misplaced footnote mark, even if another mistake comes earlier. Marks aren't looked for after
-  quotes or a note that's unclosed or wrongly escaped.
+  misplaced footnote mark or list of marks, even if another mistake comes earlier. Marks aren't
+  looked for after quotes or a note that's unclosed or wrongly escaped.
 - Words such as "possibly" and "sold to" stay in the name. Only `custody` gives any of them a meaning.
 - An unlisted abbreviation loses its period at the end of a record ("Boston, Mass.").
 - Single quotation marks count as apostrophes and protect nothing, so `'Lee; Ray'` is two owners.

@@ -56,7 +56,8 @@ and a last initial or title hides the gap after it (`"Madame B.". Ann Lee`). CON
 these, and one rarer kind.
 
 Footnote marks, from `[1]` to `[99]`, are dropped by `parse` and `custody`, so `write` doesn't bring
-them back. One that begins a line, or has a letter or a digit straight after it, is a mistake.
+them back. One that begins a line, or has a letter or a digit straight after it, is a mistake. So is
+a comma, a dash, a slash or `&` that stands alone between two marks: write `[1][2]`, not `[1],[2]`.
 Inside quotes or a note, `[1]` is ordinary text and is kept.
 
     $ echo 'Ann Lee, 1901;[1] Bob Ray (see [2]) [3].' | tmp/main parse | tmp/main write
@@ -163,8 +164,9 @@ doubt. So `Ann Lee, 1901-1950; Bob Ray (?), 1940.` has no `conflict`, and is `cl
   footnote marks in it, each kind of word between each kind of neighbor, and what `write` writes.
 - That no gap is invented after a listed abbreviation, or hidden after a finished name. These tests
   don't use the second reader, since it would share a mistake in CONVENTION.md.
-- That a footnote mark after a word, a date, a note or punctuation leaves the transfers and gaps as
-  they were, unless it's refused. This test doesn't use the second reader either.
+- That a footnote mark, or a list such as `[1],[2]`, after a word, a date, a note or punctuation
+  leaves the transfers and gaps as they were, unless it's refused. These tests don't use the second
+  reader either.
 - That its word lists are those in CONVENTION.md, which the tests read them from.
 - That `write` adds few quotes, and never has to quote everything.
 - The rest of `custody`: each finding's years, the owners that a `conflict` names, when there's a

@@ -2,6 +2,7 @@
 import unicode
 import ./enclosures { Enclosure, enclosed_bytes }
 import ./mistakes { Mistake }
+import ./spacing
 import ./wording { is_prose }
 
 part footnote_proofs
@@ -56,6 +57,18 @@ fn cut_for(paragraph: Str, at: Size, end: Size) -> Cut {
   Cut { start: before.size, end }
 }
 
+// Refuses a list such as [1],[2] or [1]-[3], whose punctuation would be left behind and read as
+// part of the record. `end` is just past a mark.
+fn refuse_list(paragraph: [u8], end: Size) {
+  require end <= paragraph.size
+  claim if fails Mistake(mistake) { mistake.at <= paragraph.size }
+
+  at = paragraph.skip(end, spacing.blank)
+  some((',' | '-' | '–' | '/' | '&', size)) = paragraph.decode_char(at) else return
+  next = paragraph.skip(at + size, spacing.blank)
+  if mark_size(paragraph[next..]) is not none { fail Mistake { at, problem: :footnote_list } }
+}
+
 // Returns a cut for each mark, in order. `paragraph` has to begin at the start of a line.
 pub fn find_cuts(paragraph: Str) -> List<Cut> {
   claim never panics
@@ -76,6 +89,7 @@ pub fn find_cuts(paragraph: Str) -> List<Cut> {
     if mark_size(paragraph.bytes[at..]) is some(size) {
       cuts.push(cut_for(paragraph, at, at + size))
       at += size
+      refuse_list(paragraph, at)
     } else {
       at += step_size(paragraph.bytes[at..])
     }

@@ -46,6 +46,20 @@ test "a mark can't have a letter or a digit straight after it" {
   )
 }
 
+test "a comma, a dash, a slash or & can't stand alone between marks" {
+  before = each("", " \t", "\r\n")
+  after = each("", " ", "\n ")
+  separator = each(",", "-", "–", "/", "&")
+  expect_mistake("Ann[7][1]{before}^{separator}{after}[23], [4]Lee", :footnote_list)
+}
+
+test "other punctuation beside marks belongs to the record" {
+  expect dropped("Ann[1];[2] Bob Ray[3].[4]") == "Ann; Bob Ray."
+  expect dropped("Ann[1], Rome,[2] 1901[3]?[4]-1910[5].") == "Ann, Rome, 1901?-1910."
+  expect dropped(`"[1]/[2]"[3], "[4]" ([5],[6]).`) == `"[1]/[2]", "[4]" ([5],[6]).`
+  expect dropped("Ann[1],[100]") == "Ann,[100]"
+}
+
 test "an offset is taken back to the same character, or to the end" {
   paragraph = "Zoë [1][22], a\t[3]"
   expect [0, 2, 4, 5, 6, 7].map(at => offset_before_cuts(at, find_cuts(paragraph)))

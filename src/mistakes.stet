@@ -30,4 +30,5 @@ pub table Problem       | message: Str {
   no_last_period        | "a paragraph has to end with a period"
   footnote_begins_line  | "a footnote mark can't begin a line; leave out the footnote's own text, or move the mark to the end of the line before"
   footnote_runs_on      | "a footnote mark can't have a letter or a digit straight after it"
+  footnote_list         | "this can't stand alone between footnote marks; put the marks side by side, as in [1][2]"
 }

@@ -76,7 +76,8 @@ test "text that needs protecting" {
 
 test "a mistake after footnote marks is pointed to where it's written" {
   expect_mistake("Zoë[1] Ray [2][3]; Charles I[4]^.[5] Bob.", :unclear_period)
-  expect_mistake("Ann[1], [2] ^99[3].", :bad_year)
+  expect_mistake("Ann[1]^, [2] 99[3].", :footnote_list)
+  expect_mistake("Ann[1] Lee, [2] ^99[3].", :bad_year)
   expect_mistake(`Ann[1] (a)[2] (b^\c)[3].`, :bad_escape)
   expect_mistake(each("Ann [1]^[a].", "Ann[1] ^[100].", "Ann ^[1[2]]."), :bare_character)
   expect_mistake("Ann Lee [1]^", :no_last_period)

@@ -411,3 +411,23 @@ test "a list of footnote marks is refused at its punctuation" with scenarios {
   )
   expect_refusal(each("custody 1933 1945", "parse"), input, spot, "[1][2]")
 }
+
+test "wording after a comma isn't taken for a place" with scenarios {
+  (input, spot) = each(
+    ("Ann Lee, Paris, sold, 1920.\n", "1:17"),
+    ("Ann Lee, or possibly Bob Ray, 1901.\n", "1:10"),
+    ("Ann Lee, near Paris.\n", "1:10"),
+  )
+  advice = "wording goes in a note, and such a place in quotes"
+  expect_refusal(each("custody 1933 1945", "parse"), input, spot, advice)
+}
+
+test "write puts quotes around a place in lower case, but not a name" with scenarios {
+  input = `[{"owners": [{"name": "the artist", "place": "near Paris", `
+    + `"acquired": {"when": {"year": 1901}, "bound": "by"}, `
+    + `"notes": ["see [1],[2]"], "then": "end"}]}]`
+  with_tool(() => {
+    expect run_command("write", input: input)
+      == CommandResult { stdout: `the artist, "near Paris", by 1901 (see [1],[2]).` + "\n" }
+  })
+}

@@ -212,6 +212,10 @@ fn Model.entry(edit self) -> Owner {
   while @token().kind is :comma and not @is_at_dates() {
     if @is_at_comma_word() { fail @token(1).refusal() }
     _ = @advance()
+    if @token().text.chars.first() is some(c) and unicode.is_lower(c) {
+      fail Refused { from: @token().at, to: @token().at }
+    }
+
     parts.push(@phrase(is_in_name: false))
   }
 

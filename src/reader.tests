@@ -234,6 +234,27 @@ test "no gap is hidden after a comma and a name's last word, whatever comes befo
   }
 }
 
+test "wording in lower case is never part of a place, in any script, unless it's quoted" {
+  opening =
+    each("Ann Lee, ", "Ann Lee, Jr.,", "Ann (a) ,\n", "Ann, Merion, Pa.,[1] ", `Ann, "Rome", `)
+  closing = each(".", ", 1920; Bob Ray.", ", Paris (a).")
+  for code in 0..0x20000 {
+    letter = Char.of(u32(code)) else continue
+    match unicode.category(letter).label {
+      "Ll" => {
+        expect read_paragraph("{opening}{letter}old to Cy Dow{closing}") fails Mistake {
+          at: opening.size,
+          ..,
+        }
+
+        expect timeline_in("{opening}\"{letter}old to Cy Dow\"{closing}") is not none
+      }
+      "Lu" | "Lt" => expect timeline_in("{opening}{letter}old to Cy Dow{closing}") is not none
+      else => {}
+    }
+  }
+}
+
 // Returns true if both accept the text, and false if both refuse it at the same spot.
 fn compare_with_model(text: Str) -> Bool {
   expected = prose_model.owners_in(text) catch refused {

@@ -53,6 +53,11 @@ begin an unquoted part of a place.
 Unquoted words can have letters and accents of any script, the characters `& ' ‘ ’ - – / ?`, and the
 periods that are described below. Anything else, including a digit, needs quotes.
 
+An unquoted part of a place can't begin with a lower-case letter of any script, so
+`Ann Lee, Paris, sold, 1920` is an error. Wording goes in a note, and a place such as `"near Paris"`
+in quotes. Wording that begins with a capital, such as `Sold`, still passes for a place. A name can
+begin in lower case.
+
 ### Protecting a name
 **Straight double quotes around a whole name or place protect everything in it.** Inside them, write
 `\"` for a quotation mark and `\\` for a backslash. No other backslash is allowed, and quotes can't

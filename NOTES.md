@@ -22,7 +22,8 @@
 8. Widening the span never loses a finding.
 9. Prose gives the same `custody` rows, but for `record`, after going through `parse` and `write`.
 10. A footnote mark never adds, hides or changes a transfer or a gap.
-11. Prose without footnote marks is read just as it was before they were accepted.
+11. Prose without footnote marks is read just as it was before they were accepted, except that an
+    unquoted part of a place can't begin with a lower-case letter.
 
 ## Other rules
 CONVENTION.md is the full statement of the prose and of the timeline format.

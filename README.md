@@ -55,6 +55,11 @@ Without them, an unlisted abbreviation that passes for a word invents a gap (`"C
 and a last initial or title hides the gap after it (`"Madame B.". Ann Lee`). CONVENTION.md lists
 these, and one rarer kind.
 
+An unquoted part of a place can't begin with a lower-case letter, so `Ann Lee, Paris, sold, 1920.`
+is a mistake. Wording goes in a note, and a place such as `"near Paris"` in quotes. Only the first
+letter tells them apart, so **`Sold` still passes for a place,** and the date after it for an
+acquisition.
+
 Footnote marks, from `[1]` to `[99]`, are dropped by `parse` and `custody`, so `write` doesn't bring
 them back. One that begins a line, or has a letter or a digit straight after it, is a mistake. So is
 a comma, a dash, a slash or `&` that stands alone between two marks: write `[1][2]`, not `[1],[2]`.
@@ -167,6 +172,7 @@ doubt. So `Ann Lee, 1901-1950; Bob Ray (?), 1940.` has no `conflict`, and is `cl
 - That a footnote mark, or a list such as `[1],[2]`, after a word, a date, a note or punctuation
   leaves the transfers and gaps as they were, unless it's refused. These tests don't use the second
   reader either.
+- That no unquoted part of a place begins with a lower-case letter, in any script.
 - That its word lists are those in CONVENTION.md, which the tests read them from.
 - That `write` adds few quotes, and never has to quote everything.
 - The rest of `custody`: each finding's years, the owners that a `conflict` names, when there's a

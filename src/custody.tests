@@ -64,8 +64,14 @@ test "a name that contains a word of doubt, or a note that's just one, puts the 
 }
 
 test "other wording puts nobody in doubt" {
-  entry =
-    each("Perhaps Ann", "Ann, Rome?", "Ann, probably Rome", "Ann (probably a gift)", "Ann (??)")
+  entry = each(
+    "Perhaps Ann",
+    "Ann, Rome?",
+    `Ann, "probably Rome"`,
+    "Ann, Probably Rome",
+    "Ann (probably a gift)",
+    "Ann (??)",
+  )
   expect findings_in("{entry}, 1901.") == ["start -1901 >0"]
 }
 

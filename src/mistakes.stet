@@ -20,6 +20,7 @@ pub table Problem       | message: Str {
   stray_period          | "a period inside a word needs quotes around the name or place, and a gap needs a space after it"
   expected_name         | "expected an owner's name"
   expected_place        | "expected a place or a date"
+  lower_case_place      | "an unquoted part of a place can't begin with a lower-case letter; wording goes in a note, and such a place in quotes"
   misplaced_suffix      | "this belongs to the name, so it has to come right after it, and inside any quotes"
   bare_digit            | "a date comes after a comma, and a name or place with digits in it needs quotes"
   bare_character        | "this character is only allowed inside straight quotes or a note"

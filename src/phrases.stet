@@ -209,6 +209,11 @@ fn read_place_part(edit scanner: Scanner) -> Phrase {
     fail Mistake { at: scanner.offset(), problem: :misplaced_suffix }
   }
 
+  // Wording such as "sold" or "or possibly Bob Ray" would lose its meaning as a place.
+  if words.starts_in_lower_case(scanner.rest) {
+    fail Mistake { at: scanner.offset(), problem: :lower_case_place }
+  }
+
   read_bare(edit scanner, is_in_name: false)
 }
 

@@ -54,7 +54,8 @@ test "a missing or misplaced mark" {
 }
 
 test "a date is never swallowed by a name or a place" {
-  expect_mistake(each("Ann ^1901.", "Ann, Rome ^1901.", "Ann, in ^1901."), :bare_digit)
+  expect_mistake(each("Ann ^1901.", "Ann, Rome ^1901.", "Ann, In ^1901."), :bare_digit)
+  expect_mistake("Ann, ^in 1901.", :lower_case_place)
   expect_mistake(each("Ann, by ^descent.", "Ann, Rome (a), ^Italy."), :expected_date)
   expect_mistake(each("Ann, ^?; Bob.", "Ann, Rome, ^before; Bob."), :expected_date)
   expect_mistake("John Spencer, ^1st Earl Spencer.", :expected_date)
@@ -188,7 +189,7 @@ test "no gap is invented after a patronymic, whoever the father was" {
   for father in ["Jan", "Pieter", "Harmen", "Clae", "Corneli", "Adriaen", "Daniël"] {
     // These are short for -szoon and -sdochter.
     for ending in ["sz", "szn", "zn", "sdr", "dr"] {
-      for opening in ["Pieter ", "Mr. ", "Ann Lee and ", "Ann Lee, widow of Pieter "] {
+      for opening in ["Pieter ", "Mr. ", "Ann Lee and ", "Ann Lee, Widow of Pieter "] {
         expect misreading("{opening}{father}{ending}. Soutman.", owner_count: 1) is none
       }
     }
@@ -216,9 +217,10 @@ test "no gap is hidden after a finished entry, whatever word the next owner begi
 test "no gap is hidden after a whole name, however its surname is spelled" {
   surnames = ["Holford", "d'Arcy", "d’Éon", "duPont", "al-Sabah", "'t Hart", "van Gogh", "王"]
   for surname in surnames {
+    place: Text = if words.starts_in_lower_case(surname) { "Villa {surname}" } else { surname }
     for ending in abbreviations + ["S.A", "M.D", "V", "A/S", "K/S", "c/o"] {
       expect misreading("Ann {surname} {ending}. Bob Ray.", owner_count: 2) is none
-      expect misreading("Ann, {surname} {ending}. Bob Ray.", owner_count: 2) is none
+      expect misreading("Ann, {place} {ending}. Bob Ray.", owner_count: 2) is none
     }
   }
 }
@@ -347,7 +349,7 @@ test "a list of footnote marks leaves nothing behind, wherever it stands" (seed:
 
 test "a period is read as the model has it, after each kind of word and between any others" {
   set_time_limit(120s)
-  opening = each("", "Ann Lee, ")
+  opening = each("", "Ann Lee, ", "Ann Lee, Villa ")
   previous =
     each("", "Ann ", "J. ", "Mrs. ", "Mrs ", "St. ", "Ann & ", "van ", "d'Arcy ", "Lt.-Col. ")
   sequels: List<Text> = [

@@ -149,7 +149,7 @@ test "custody takes years from vague dates" with scenarios {
   })
 }
 
-test "custody gives no years to an owner in doubt" with scenarios {
+test "custody doesn't rely on the dates of an owner in doubt" with scenarios {
   input = """
     Ann Lee, 1900-1920; Possibly Bob Ray, 1920-1950; City Museum, 1950.
 
@@ -166,7 +166,59 @@ test "custody gives no years to an owner in doubt" with scenarios {
     <stdin>:3|transfer|1900|1950|Ann Lee|Bob Ray
     <stdin>:3|doubt|1900|1950|Bob Ray|
     <stdin>:5|clear|||Ann Lee|
-    <stdin>:7|clear|||Bob Ray|
+    <stdin>:7|start||1990||Ann Lee
+    <stdin>:7|doubt||1990|Ann Lee|
+
+    """
+
+  with_tool(() => {
+    expect run_command("custody 1933 1945", input: input) == custody_result(rows)
+  })
+}
+
+test "custody stretches a finding to an approximate or doubted date" with scenarios {
+  input = """
+    Ann Lee, 1901-c. 1938; Bob Ray, 1950.
+
+    Ann Lee, 1901-1950; Bob Ray (?), 1940.
+
+    Ann Lee, 1901-1920; Bob Ray, 1960?.
+
+    Ann Lee, 1901-1950. Bob Ray, c. 1944.
+
+    """
+
+  rows = """
+    <stdin>:1|transfer|1938|1950|Ann Lee|Bob Ray
+    <stdin>:3|transfer|1940|1950|Ann Lee|Bob Ray
+    <stdin>:3|doubt|1940||Bob Ray|
+    <stdin>:5|transfer|1920|1960|Ann Lee|Bob Ray
+    <stdin>:7|gap|1944||Ann Lee|Bob Ray
+
+    """
+
+  with_tool(() => {
+    expect run_command("custody 1933 1945", input: input) == custody_result(rows)
+  })
+}
+
+test "custody stretches a finding no further than it has to" with scenarios {
+  input = """
+    Ann Lee, 1901-c. 1949; Bob Ray, 1950.
+
+    Ann Lee, 1901-1940s?; Bob Ray, 1948.
+
+    Ann Lee, 1901 until after c. 1938; Bob Ray, 1950.
+
+    Ann Lee, 1901; Bob Ray, c. 1940; Cy Dow, 1950.
+
+    """
+
+  rows = """
+    <stdin>:1|clear|||Ann Lee|
+    <stdin>:3|clear|||Ann Lee|
+    <stdin>:5|clear|||Ann Lee|
+    <stdin>:7|transfer|1901|1950|Ann Lee|Bob Ray
 
     """
 

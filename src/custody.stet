@@ -209,6 +209,13 @@ pub fn screen(timeline: Timeline, span: YearSpan) -> List<Finding> {
     }
   }
 
+  // A date in the span is never overruled, even if it's approximate or in doubt.
+  claim every at in 0..owners.size {
+    if is_dated_in(owners, at, span) {
+      every finding in result { finding.kind != :clear }
+    }
+  }
+
   // No transfer or gap is left out if the dates could be read so that it's in the span.
   claim every stays: [Stay] {
     every at in 0..owners.size - 1 {

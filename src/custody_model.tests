@@ -20,7 +20,6 @@ fn years_of(date: Date) -> Years {
     :day(day) => (day.year, day.year)
   }
 
-  if date.circa or date.uncertain { return Years {} }
   match date.bound {
     none => Years { earliest: first, latest: last }
     some(:by | :before) => Years { latest: last }
@@ -34,15 +33,17 @@ fn moment_of(owners: [Owner], at: Int) -> Int {
   at + owners[..at].count(owner => owner.then == :possible_gap)
 }
 
-data Event { owner: Size, moment: Int, years: Years }
+// One that isn't firm gives no years, and `years` are those that it would otherwise give.
+data Event { owner: Size, moment: Int, years: Years, is_firm: Bool }
 
 fn events_of(owners: [Owner]) -> List<Event> {
   var events = List<Event>()
   for at, owner in owners {
-    if is_in_doubt(owner) { continue }
     for step, written in [owner.acquired, owner.released] {
       date = written else continue
-      events.push(Event { owner: at, moment: moment_of(owners, at) + step, years: years_of(date) })
+      moment = moment_of(owners, at) + step
+      is_firm = not (date.circa or date.uncertain or is_in_doubt(owner))
+      events.push(Event { owner: at, moment, years: years_of(date), is_firm })
     }
   }
 
@@ -70,15 +71,20 @@ fn conflict_in(events: [Event]) -> Finding? {
 }
 
 fn years_between(events: [Event], beginning: Int, finish: Int) -> Years {
+  firm = events.filter(e => e.is_firm)
+  earliest = firm.filter(e => e.moment <= beginning).filter_map(e => e.years.earliest).max()
+  latest = firm.filter(e => e.moment >= finish).filter_map(e => e.years.latest).min()
+
+  own = events.filter(e => not e.is_firm and (e.moment == beginning or e.moment == finish))
   Years {
-    earliest: events.filter(e => e.moment <= beginning).filter_map(e => e.years.earliest).max(),
-    latest: events.filter(e => e.moment >= finish).filter_map(e => e.years.latest).min(),
+    earliest: earliest.map(year => min(year, own.filter_map(e => e.years.latest).min() else year)),
+    latest: latest.map(year => max(year, own.filter_map(e => e.years.earliest).max() else year)),
   }
 }
 
 pub fn findings_of(owners: [Owner], from: Int, to: Int) -> List<Finding> {
   events = events_of(owners)
-  if conflict_in(events) is some(conflict) { return [conflict] }
+  if conflict_in(events.filter(e => e.is_firm)) is some(conflict) { return [conflict] }
 
   var all = List<Finding>()
   if unicode.upper(owners[0].name) != "THE ARTIST" {

@@ -45,6 +45,18 @@ pub spec fn reports_change(findings: [Finding], then: Then, at: Int) -> Bool {
   }
 }
 
+spec fn falls_within(date: Date?, span: YearSpan) -> Bool {
+  date is some(known) and known.falls_within(span.from, span.to)
+}
+
+// Whether the record says, however doubtfully, that the owner at `at` got or lost the work in the
+// span. The artist didn't get it from anyone.
+pub spec fn is_dated_in(owners: [Owner], at: Int, span: YearSpan) -> Bool {
+  made_it = at == 0 and owners[at].name.equals_no_case_ascii("the artist")
+  (not made_it and falls_within(owners[at].acquired, span))
+    or falls_within(owners[at].released, span)
+}
+
 pub proof fn widening_loses_nothing(timeline: Timeline, narrow: YearSpan, wide: YearSpan) {
   require wide.from <= narrow.from, narrow.to <= wide.to
   claim every finding in screen(timeline, narrow) {

@@ -87,6 +87,13 @@ pub spec fn Date.allows(self, year: Int) -> Bool {
   }
 }
 
+// Whether this date, taken at its word, falls wholly within these years.
+pub spec fn Date.falls_within(self, from: Int, to: Int) -> Bool {
+  @bound is none and every year: Int {
+    if @when.has_year(year) { from <= year <= to }
+  }
+}
+
 pub proof fn years_are_exact(date: Date, year: Int) {
   claim date.allows(year)
     == ((date.earliest_year() else year) <= year <= (date.latest_year() else year))

@@ -24,6 +24,7 @@
 10. A footnote mark never adds, hides or changes a transfer or a gap.
 11. Prose without footnote marks is read just as it was before they were accepted, except that an
     unquoted part of a place can't begin with a lower-case letter.
+12. Stretching a finding to an approximate or doubted date never narrows its years.
 
 ## Other rules
 CONVENTION.md is the full statement of the prose and of the timeline format.

@@ -99,7 +99,14 @@ empty.
 - **A finding's years** come from all of the record's dates. They happen in the order written, and
   the parting and acquiring around a semicolon are one moment. `earliest` is the greatest earliest
   year at or before the finding's beginning, and `latest` is the smallest latest year at or after
-  its finish. A finding is printed unless its earliest is after TO or its latest is before FROM.
+  its finish.
+- **They're then stretched** by each date at the finding's own beginning or finish that gave no
+  years, because of `c.`, `?` or an owner in doubt. Take the years that it would otherwise give. If
+  its latest is before the finding's earliest, `earliest` moves back to that year, and if its
+  earliest is after the finding's latest, `latest` moves on to that year. Unknown years stay
+  unknown. So `Ann Lee, 1901-c. 1938; Bob Ray, 1950.` has a `transfer` from 1938 to 1950.
+- **A finding is printed,** with its stretched years, unless its earliest is after TO or its latest
+  is before FROM.
 - **An owner is in doubt** if the name, quoted or not, contains `?`, `possibly` or `probably`, or if
   any note in the entry is just one of those. That owner's dates give no years. Capitals don't
   matter, here or in `the artist`.
@@ -147,10 +154,14 @@ name or place ends, so some names still need quotes, as described above.
   called `the artist` always had it.
 - No transfer or gap is left out if the dates could be read so that it touches the span.
 - A record gets a `conflict`, and nothing else, just when no choice of years puts its dates in order.
+- A record is never `clear` if it has a date that falls wholly within the span, even one that has
+  `c.` or `?` or belongs to an owner in doubt. This leaves out dates with `by`, `before` or `after`,
+  and the date on which a first owner called `the artist` acquired the work.
+- Stretching a finding to a date never narrows its years, and leaves an unknown year unknown.
 - Widening the span never loses a finding, other than `clear`.
 
-These count in whole years, and ignore any date that has `c.` or `?` or belongs to an owner in
-doubt. So `Ann Lee, 1901-1950; Bob Ray (?), 1940.` has no `conflict`, and is `clear` for
+These count in whole years, and the first three ignore any date that has `c.` or `?` or belongs to
+an owner in doubt. `c.` adds no margin, so `Ann Lee, 1901-c. 1946; Bob Ray, 1950.` is `clear` for
 1933 to 1945. Telling whether an owner is in doubt, and printing the rows, are only tested.
 
 **Proved about a whole run**
@@ -175,10 +186,10 @@ doubt. So `Ann Lee, 1901-1950; Bob Ray (?), 1940.` has no `conflict`, and is `cl
 - That no unquoted part of a place begins with a lower-case letter, in any script.
 - That its word lists are those in CONVENTION.md, which the tests read them from.
 - That `write` adds few quotes, and never has to quote everything.
-- The rest of `custody`: each finding's years, the owners that a `conflict` names, when there's a
-  `start`, a `doubt` or an `end`, and that findings outside the span are left out. The tests compare
-  it with a slow model on drawn records. They also check that a record with hundreds of thousands of
-  owners doesn't stall it.
+- The rest of `custody`: each finding's years and how far they stretch, the owners that a `conflict`
+  names, when there's a `start`, a `doubt` or an `end`, and that findings outside the span are left
+  out. The tests compare it with a slow model on drawn records. They also check that a record with
+  hundreds of thousands of owners doesn't stall it.
 - That prose gets the same rows after `parse` and `write`, though each timeline is proved to come
   back the same.
 - Which JSON is refused, that no file crashes it, and that it copes with files of a few megabytes.

@@ -35,6 +35,9 @@ fn has_doubt_note(notes: [Phrase]) -> Bool {
 data Tenure {
   acquired: Years,
   released: Years,
+  // The years that the dates would give if nothing were approximate or in doubt.
+  stated_acquired: Years,
+  stated_released: Years,
   is_in_doubt: Bool,
   is_artist: Bool,
   has_parting_date: Bool,
@@ -46,11 +49,18 @@ fn years_of(date: Date?) -> Years {
   Years { earliest: known.earliest_year(), latest: known.latest_year() }
 }
 
+fn stated_years_of(date: Date?) -> Years {
+  known = date else return Years {}
+  years_of(Date { ..known, circa: false, uncertain: false })
+}
+
 fn tenure_of(owner: Owner) -> Tenure {
   is_doubted = is_in_doubt(owner)
   Tenure {
     acquired: if is_doubted { Years {} } else { years_of(owner.acquired) },
     released: if is_doubted { Years {} } else { years_of(owner.released) },
+    stated_acquired: stated_years_of(owner.acquired),
+    stated_released: stated_years_of(owner.released),
     is_in_doubt: is_doubted,
     is_artist: owner.name.equals_no_case_ascii("the artist"),
     has_parting_date: owner.released is not none,
@@ -127,26 +137,65 @@ fn find_conflict(tenures: [Tenure], boundaries: [Years]) -> Finding? {
   none
 }
 
-fn start_finding(boundaries: [Years]) -> Finding {
-  Finding { kind: :start, years: boundaries[0], next: 0 }
+// Returns these years, stretched just enough to reach a date that lies wholly outside them. Only an
+// approximate or doubted date can, since for a firm one that would be a conflict.
+fn Years.stretched_to(self, date: Years) -> Years {
+  // No year is lost, and what's unknown stays unknown.
+  claim every year: Int {
+    if @includes(year) { result.includes(year) }
+  }
+
+  claim (result.earliest is none) == (@earliest is none)
+  claim (result.latest is none) == (@latest is none)
+
+  Years {
+    earliest: if is_later(@earliest, date.latest) { date.latest } else { @earliest },
+    latest: if is_later(date.earliest, @latest) { date.earliest } else { @latest },
+  }
 }
 
-fn doubt_finding(boundaries: [Years], at: Size) -> Finding {
-  years = Years { earliest: boundaries[at].earliest, latest: boundaries[at + 1].latest }
+// Stretches to each date of the moment when the owner at `at` acquired the work.
+fn Years.stretched_to_acquiring(self, tenures: [Tenure], at: Size) -> Years {
+  years = @stretched_to(tenures[at].stated_acquired)
+  if at == 0 or tenures[at - 1].then != :direct { return years }
+  years.stretched_to(tenures[at - 1].stated_released)
+}
+
+// Stretches to each date of the moment when the owner at `at` parted with the work.
+fn Years.stretched_to_parting(self, tenures: [Tenure], at: Size) -> Years {
+  years = @stretched_to(tenures[at].stated_released)
+  if tenures[at].then != :direct { return years }
+  years.stretched_to(tenures[at + 1].stated_acquired)
+}
+
+fn start_finding(tenures: [Tenure], boundaries: [Years]) -> Finding {
+  Finding { kind: :start, years: boundaries[0].stretched_to_acquiring(tenures, 0), next: 0 }
+}
+
+fn doubt_finding(tenures: [Tenure], boundaries: [Years], at: Size) -> Finding {
+  held = Years { earliest: boundaries[at].earliest, latest: boundaries[at + 1].latest }
+  years = held.stretched_to_acquiring(tenures, at).stretched_to_parting(tenures, at)
   Finding { kind: :doubt, years, owner: at }
 }
 
 // Returns what followed the owner at `at`, unless that owner still has the work.
 fn finding_after(tenures: [Tenure], boundaries: [Years], at: Size) -> Finding? {
   tenure = tenures[at]
-  years = boundaries[at + 1]
+  boundary = boundaries[at + 1]
   match tenure.then {
     :direct => {
-      moment = years.overlap(tenure.released).overlap(tenures[at + 1].acquired)
-      Finding { kind: :transfer, years: moment, owner: at, next: at + 1 }
+      moment = boundary.overlap(tenure.released).overlap(tenures[at + 1].acquired)
+      years = moment.stretched_to_parting(tenures, at)
+      Finding { kind: :transfer, years, owner: at, next: at + 1 }
     }
-    :possible_gap => Finding { kind: :gap, years, owner: at, next: at + 1 }
-    :end => if tenure.has_parting_date { Finding { kind: :end, years, owner: at } } else { none }
+    :possible_gap => {
+      years = boundary.stretched_to_parting(tenures, at).stretched_to_acquiring(tenures, at + 1)
+      Finding { kind: :gap, years, owner: at, next: at + 1 }
+    }
+    :end if tenure.has_parting_date => {
+      Finding { kind: :end, years: boundary.stretched_to_parting(tenures, at), owner: at }
+    }
+    :end => none
   }
 }
 
@@ -156,12 +205,12 @@ fn all_findings(tenures: [Tenure], boundaries: [Years]) -> List<Finding> {
   claim has_all_findings(result, tenures, boundaries)
 
   var findings = List<Finding>()
-  if not tenures[0].is_artist { findings.push(start_finding(boundaries)) }
+  if not tenures[0].is_artist { findings.push(start_finding(tenures, boundaries)) }
 
   for at, tenure in tenures {
     invariant every done in 0..at { has_findings_of(findings, tenures, boundaries, done) }
 
-    if tenure.is_in_doubt { findings.push(doubt_finding(boundaries, at)) }
+    if tenure.is_in_doubt { findings.push(doubt_finding(tenures, boundaries, at)) }
     if finding_after(tenures, boundaries, at) is some(finding) { findings.push(finding) }
   }
 
@@ -252,7 +301,31 @@ pub fn screen(timeline: Timeline, span: YearSpan) -> List<Finding> {
 
   findings = all_findings(tenures, boundaries)
     .filter(finding => not finding.is_before(span) and not finding.is_after(span))
+  prove every stays: [Stay] {
+    every at in 0..owners.size - 1 {
+      if is_reading(owners, stays) and changes_hands_in(stays, at, span) {
+        reports_change(findings, owners[at].then, at)
+      }
+    }
+  } by {
+    change_is_reported(tenures, boundaries, stays, span, findings, at)
+  }
+
   if not findings.is_empty() { return findings }
 
-  [Finding { kind: :clear, owner: first_to_outlast(tenures, boundaries, span) }]
+  holder = first_to_outlast(tenures, boundaries, span)
+  prove all_miss(tenures, boundaries, span)
+  prove every stays: [Stay] {
+    if is_reading(owners, stays) {
+      not is_in_doubt(owners[holder]) and holds_throughout(owners, stays, holder, span)
+    }
+  } by {
+    first_to_outlast_holds(tenures, boundaries, stays, span, holder)
+  }
+
+  prove every at in 0..owners.size { not is_dated_in(owners, at, span) } by {
+    no_date_is_missed(owners, tenures, boundaries, span, at)
+  }
+
+  [Finding { kind: :clear, owner: holder }]
 }

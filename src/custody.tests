@@ -23,8 +23,8 @@ test "findings come in the record's order, and take their years from any date ar
     == [
       "start -1950 >0",
       "transfer 1900-1950 0>1",
-      "gap 1900-1950 1>2",
-      "doubt 1900-1950 2>",
+      "gap 1700-1950 1>2",
+      "doubt 1700-1950 2>",
       "transfer 1900-1950 2>3",
       "end 1960- 3>",
     ]
@@ -111,9 +111,35 @@ test "the two sides of a semicolon have to meet, but those of a gap only have to
 
 test "dates that give no years are at odds with nothing" {
   expect findings_in("the artist, until {each("c. 1990", "1990?")}; Bob Ray, 1920.")
-    == ["transfer 1920-1920 0>1"]
+    == ["transfer 1920-1990 0>1"]
   expect findings_in("the artist, until 1990 (?); Bob Ray, 1920.")
-    == ["doubt -1920 0>", "transfer 1920-1920 0>1"]
+    == ["doubt -1990 0>", "transfer 1920-1990 0>1"]
+}
+
+test "a finding stretches to the nearest year of a date, heeding its bound" {
+  (date, years) = each(
+    ("c. 1930s", "1939-1950"),
+    ("1960s?", "1950-1960"),
+    ("20th century?", "1950-1950"),
+    ("by c. 1938", "1938-1950"),
+    ("before 1960?", "1950-1950"),
+    ("after c. 1938", "1950-1950"),
+    ("after c. 1960", "1950-1960"),
+    ("c. 9999", "1950-9999"),
+  )
+  expect findings_in("the artist, until {date}; Bob Ray, 1950.") == ["transfer {years} 0>1"]
+  expect findings_in("the artist, until 1950; Bob Ray, {date}.") == ["transfer {years} 0>1"]
+}
+
+test "a start and an end stretch too, and their unknown years stay unknown" {
+  expect findings_in("Ann Lee, c. 1940-1920.") == ["start -1940 >0", "end 1920- 0>"]
+  expect findings_in("Ann Lee, 1950-1940?.") == ["start -1950 >0", "end 1940- 0>"]
+}
+
+test "a doubt stretches to a neighbor's date across a semicolon, but not across a gap" {
+  paragraph = "the artist, 1950-c. 1940; Bob Ray?; Cy Dow, c. 1970-1960."
+  expect findings_in(paragraph)[1] == "doubt 1940-1970 1>"
+  expect findings_in(paragraph.replace(";", "."))[1] == "doubt 1950-1960 1>"
 }
 
 test "drawn records get the model's findings, before and after they're rewritten" (seed: Int) {

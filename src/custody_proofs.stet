@@ -158,7 +158,7 @@ spec fn has_findings_of(
   boundaries: [Years],
   at: Int,
 ) -> Bool {
-  (not tenures[at].is_in_doubt or findings.has(doubt_finding(boundaries, at)))
+  (not tenures[at].is_in_doubt or findings.has(doubt_finding(tenures, boundaries, at)))
     and if finding_after(tenures, boundaries, at) is some(finding) {
       findings.has(finding)
     } else {
@@ -215,7 +215,7 @@ spec fn are_within(tenures: [Tenure], boundaries: [Years], stays: [Stay]) -> Boo
 }
 
 spec fn has_all_findings(findings: [Finding], tenures: [Tenure], boundaries: [Years]) -> Bool {
-  (tenures[0].is_artist or findings.has(start_finding(boundaries)))
+  (tenures[0].is_artist or findings.has(start_finding(tenures, boundaries)))
     and every at in 0..tenures.size { has_findings_of(findings, tenures, boundaries, at) }
 }
 
@@ -266,4 +266,92 @@ proof fn a_reading_exists(owners: [Owner], tenures: [Tenure], boundaries: [Years
   stays = range_list(0, tenures.size).map(at => earliest_stay(tenures, boundaries, at))
   earliest_stays_fit(tenures, boundaries, stays)
   readings_agree(owners, tenures, stays)
+}
+
+spec fn misses(finding: Finding?, span: YearSpan) -> Bool {
+  if finding is some(found) { found.is_before(span) or found.is_after(span) } else { true }
+}
+
+proof fn change_is_reported(
+  tenures: [Tenure],
+  boundaries: [Years],
+  stays: [Stay],
+  span: YearSpan,
+  findings: [Finding],
+  at: Size,
+) {
+  require at + 1 < tenures.size, boundaries.size == tenures.size + 1
+  require are_within(tenures, boundaries, stays), changes_hands_in(stays, at, span)
+  require if finding_after(tenures, boundaries, at) is some(finding) {
+    misses(finding, span) or findings.has(finding)
+  }
+
+  claim reports_change(findings, tenures[at].then, at)
+
+  prove is_within(boundaries, stays, at) and is_within(boundaries, stays, at + 1)
+  prove not misses(finding_after(tenures, boundaries, at), span)
+}
+
+// Whether no finding touches the span, which is when a record is `clear`.
+spec fn all_miss(tenures: [Tenure], boundaries: [Years], span: YearSpan) -> Bool {
+  (tenures[0].is_artist or misses(start_finding(tenures, boundaries), span))
+    and every at, tenure in tenures {
+      (not tenure.is_in_doubt or misses(doubt_finding(tenures, boundaries, at), span))
+        and misses(finding_after(tenures, boundaries, at), span)
+    }
+}
+
+proof fn first_to_outlast_holds(
+  tenures: [Tenure],
+  boundaries: [Years],
+  stays: [Stay],
+  span: YearSpan,
+  at: Size,
+) {
+  require at < tenures.size, boundaries.size == tenures.size + 1
+  require are_within(tenures, boundaries, stays), all_miss(tenures, boundaries, span)
+  require boundaries[0].earliest is none, boundaries[tenures.size].latest is none
+  require at == tenures.size - 1 or outlasts(tenures, boundaries, at, span)
+  require at == 0 or not outlasts(tenures, boundaries, at - 1, span)
+  claim not tenures[at].is_in_doubt
+  claim (at == 0 and tenures[at].is_artist) or stays[at].got < span.from
+  claim (at == tenures.size - 1 and not tenures[at].has_parting_date) or stays[at].lost > span.to
+
+  prove is_within(boundaries, stays, at) and misses(finding_after(tenures, boundaries, at), span)
+
+  if at > 0 {
+    prove is_within(boundaries, stays, at - 1)
+      and misses(finding_after(tenures, boundaries, at - 1), span)
+  }
+}
+
+spec fn Years.is_inside(self, span: YearSpan) -> Bool {
+  @earliest is some(first) and @latest is some(last) and span.from <= first <= last <= span.to
+}
+
+proof fn stated_years_are_inside(date: Date?, span: YearSpan) {
+  claim if falls_within(date, span) { stated_years_of(date).is_inside(span) }
+
+  if date is some(known) { dates.span_has_its_ends(known.when) }
+}
+
+proof fn no_date_is_missed(
+  owners: [Owner],
+  tenures: [Tenure],
+  boundaries: [Years],
+  span: YearSpan,
+  at: Size,
+) {
+  require at < owners.size, are_tenures(owners, tenures), boundaries.size == tenures.size + 1
+  require every index, owner in owners { (owner.then == :end) == (index == owners.size - 1) }
+  require all_miss(tenures, boundaries, span)
+  claim not is_dated_in(owners, at, span)
+
+  // The finding on each side of the owner would have been stretched to reach such a date.
+  stated_years_are_inside(owners[at].acquired, span)
+  stated_years_are_inside(owners[at].released, span)
+  prove misses(finding_after(tenures, boundaries, at), span)
+  if at > 0 {
+    prove misses(finding_after(tenures, boundaries, at - 1), span)
+  }
 }

@@ -94,11 +94,15 @@ pub spec fn Date.falls_within(self, from: Int, to: Int) -> Bool {
   }
 }
 
+pub proof fn span_has_its_ends(span: Span) {
+  claim span.has_year(span.start().0) and span.has_year(span.end().0)
+}
+
 pub proof fn years_are_exact(date: Date, year: Int) {
   claim date.allows(year)
     == ((date.earliest_year() else year) <= year <= (date.latest_year() else year))
 
-  prove date.when.has_year(date.when.start().0) and date.when.has_year(date.when.end().0)
+  span_has_its_ends(date.when)
   prove date.when.has_year(year) == (date.when.start().0 <= year <= date.when.end().0)
 }
 

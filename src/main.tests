@@ -483,3 +483,27 @@ test "write puts quotes around a place in lower case, but not a name" with scena
       == CommandResult { stdout: `the artist, "near Paris", by 1901 (see [1],[2]).` + "\n" }
   })
 }
+
+test "a mark inside a note doesn't hide a doubt" with scenarios {
+  input = """
+    Ann Lee, 1901 (probably[1]).
+
+    The artist; Bob Ray (? [2][3]), 1920; Cy Dow, 1950.
+
+    Ann Lee, 1901 (probably a gift[1]).
+
+    """
+
+  rows = """
+    <stdin>:1|start||||Ann Lee
+    <stdin>:1|doubt|||Ann Lee|
+    <stdin>:3|transfer||1950|The artist|Bob Ray
+    <stdin>:3|doubt||1950|Bob Ray|
+    <stdin>:5|clear|||Ann Lee|
+
+    """
+
+  with_tool(() => {
+    expect run_command("custody 1933 1945", input: input) == custody_result(rows)
+  })
+}

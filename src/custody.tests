@@ -154,6 +154,26 @@ test "drawn records get the model's findings, before and after they're rewritten
   }
 }
 
+// This doesn't use the model, which would share a mistake in the rule.
+test "marks in a note never change the findings, wherever they are in it" (seed: Int) {
+  var rng = random.new(seed)
+  for _ in 0..20 {
+    text = drawing.draw_history(edit rng)
+    expected = findings_in(text) catch _ { continue }
+    var is_in_note = false
+    for at, byte in text.bytes {
+      // Nothing is put between brackets, where it would spoil a mark that's already there.
+      if is_in_note and text[..at].count("[") == text[..at].count("]") {
+        is_at_edge = byte == ')' or text[at - 1] == '('
+        marks = if is_at_edge and rng.below(2) == 0 { " [7] [42] " } else { "[7][42]" }
+        expect findings_in("{text[..at]}{marks}{text[at..]}") == expected
+      }
+
+      if byte is '(' | ')' { is_in_note = byte == '(' }
+    }
+  }
+}
+
 test "drawn records have every kind of finding, so the model is tried on each" {
   var rng = random.new(1), kinds = List<Kind>()
   for _ in 0..500 {

@@ -5,9 +5,17 @@ import ./custody { Finding, Kind, Years }
 import ./dates { Date }
 import ./timelines { Owner }
 
+// A note "once its marks and then the spaces at its ends are set aside".
+fn gist_of(note: Str) -> Text {
+  // A note can't have a line break, so one can stand for each mark until they've all been found.
+  var text: Text = note
+  for number in 1..=99 { text = text.replace("[{number}]", "\n") }
+  unicode.upper(text.replace("\n", "").trim())
+}
+
 fn is_in_doubt(owner: Owner) -> Bool {
   name = unicode.upper(owner.name)
-  notes = (owner.name_notes + owner.place_notes + owner.notes).map(note => unicode.upper(note))
+  notes = (owner.name_notes + owner.place_notes + owner.notes).map(note => gist_of(note))
   ["?", "POSSIBLY", "PROBABLY"].any(word => name.contains(word) or notes.any(note => note == word))
 }
 

@@ -193,7 +193,7 @@ pub fn draw_history(edit rng: Rng) -> Text {
     if at > 0 { entries.add(pick(edit rng, "; |; |. ")) }
     entries.add(pick(edit rng, "Ann Lee|Ann Lee|Bob Ray, Rome?|The Artist|Probably Cy Dow"))
     if rng.below(8) == 0 {
-      entries.add(pick(edit rng, " (?)| (Possibly)| (possibly sold)"))
+      entries.add(pick(edit rng, " (?)| (Possibly)| (possibly sold)| (probably [1])| (?[100])"))
     }
 
     acquired = year + rng.below(3) - 1

@@ -40,7 +40,8 @@ record could use the punctuation, as in `Ann Lee[1],[2] Paris`.
 
 Anything else in square brackets, such as `[1840-1926]`, `[a]`, `[1, 2]` or `[100]`, isn't a mark,
 and is only allowed inside quotes or a note. In those, `[1]` is text like any other and is kept, as
-in `"Lot [1]"` or `(see [1])`.
+in `"Lot [1]"` or `(see [1])`. Only `custody` sets a note's marks aside, to see whether it puts its
+owner in doubt, as `(probably[1])` does.
 
 ## Names and places
 The name runs to the first comma, and the place from there to the dates, so `Ann Lee, Paris, France`

@@ -1,11 +1,11 @@
 # Notes
 
 ## Open questions about the spec
-- Should a footnote mark be dropped inside quotes or a note, as in `(gift[1])`? It's kept there as
-  text, as it always was. A timeline can have `[1]` in a name or a note, and `write` has only quotes
-  and parentheses to protect it, so dropping it would break rule 3. That would need a new escape,
-  and would change how prose that's already written is read. The cost is that a pasted
-  `(probably[1])` keeps its mark, and so isn't a note that puts its owner in doubt.
+- Should a list of marks inside a note be set aside whole? Only its marks are, so
+  `Ann Lee, 1901 (probably[1],[2]).` leaves "probably,", raises no doubt, and can be `clear`. It
+  can't be refused, since any note has to read back (rule 3).
+- Should two signs between marks be refused too? Only one that stands alone is, so
+  `Vienna.[1], & [2] Cy Dow` is still one place, and `;[1]--[3] Bob Ray` names "-- Bob Ray".
 
 ## Rules that must always hold
 1. Punctuation inside a name, a place or a note never becomes a transfer or a gap.

@@ -108,13 +108,14 @@ empty.
 - **A finding is printed,** with its stretched years, unless its earliest is after TO or its latest
   is before FROM.
 - **An owner is in doubt** if the name, quoted or not, contains `?`, `possibly` or `probably`, or if
-  any note in the entry is just one of those. That owner's dates give no years. Capitals don't
-  matter, here or in `the artist`.
+  any note in the entry is just one of those, once its footnote marks and then the spaces at its
+  ends are set aside. That owner's dates give no years. Capitals don't matter, here or in
+  `the artist`.
 
 **Other wording isn't interpreted.** "Perhaps Ann Lee", "Unknown owner", "(probably a gift)" and
 "(confiscated in 1938)" raise no doubt and give no years, so a record that has them can be `clear`.
-So can one whose gap is hidden by a name that needed quotes, as described above. A note keeps any
-footnote mark that's inside it, so "(probably[1])" raises no doubt, though "(probably)[1]" does.
+So can one whose gap is hidden by a name that needed quotes, as described above. Only a note's marks
+are set aside, so "(probably[1][2])" raises a doubt, but "(probably[1],[2])" doesn't.
 
 ## How sure it is
 **Proved about writing and reading back**
@@ -183,6 +184,7 @@ an owner in doubt. `c.` adds no margin, so `Ann Lee, 1901-c. 1946; Bob Ray, 1950
 - That a footnote mark, or a list such as `[1],[2]`, after a word, a date, a note or punctuation
   leaves the transfers and gaps as they were, unless it's refused. These tests don't use the second
   reader either.
+- That footnote marks in a note don't change the findings of `custody`.
 - That no unquoted part of a place begins with a lower-case letter, in any script.
 - That its word lists are those in CONVENTION.md, which the tests read them from.
 - That `write` adds few quotes, and never has to quote everything.

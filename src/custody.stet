@@ -1,5 +1,6 @@
 // Finds when a work changed hands, or is unaccounted for.
 import ./dates { Date, Year }
+import ./footnotes
 import ./timelines { Owner, Then, Timeline }
 import ./wording { Phrase }
 
@@ -28,8 +29,14 @@ fn is_in_doubt(owner: Owner) -> Bool {
 }
 
 fn has_doubt_note(notes: [Phrase]) -> Bool {
-  notes.any(note => doubt_words.any(word => note.equals_no_case_ascii(word)))
+  // Most notes have no brackets, and needn't be copied.
+  notes.any(note => {
+    is_doubt_word(note)
+      or (note.has('[') and is_doubt_word(footnotes.note_without_marks(note).trim()))
+  })
 }
+
+fn is_doubt_word(text: [u8]) -> Bool { doubt_words.any(word => text.equals_no_case_ascii(word)) }
 
 // All that matters here about an owner. It's worked out once, since a name can be very long.
 data Tenure {

@@ -63,6 +63,16 @@ test "a name that contains a word of doubt, or a note that's just one, puts the 
   expect findings_in("{entry}.") == ["start - >0", "doubt - 0>"]
 }
 
+test "a note's marks, and then the spaces at its ends, are set aside, and nothing else is" {
+  doubted = each("probably[1]", "? [2][3]", "[99] Possibly [1] [2]", "[1]PROB[2]ABLY")
+  expect findings_in("Ann, 1901 ({doubted}).") == ["start - >0", "doubt - 0>"]
+  expect findings_in("Ann ({doubted}), 1901.") == ["start - >0", "doubt - 0>"]
+  expect findings_in("Ann, Rome ({doubted}), 1901.") == ["start - >0", "doubt - 0>"]
+
+  other = each("[1]", "?[100]", "?[01]", "?[a]", "?[1[2]]", "?[1]?", "?[1],[2]", "prob [1]ably")
+  expect findings_in("Ann, 1901 ({other}).") == ["start -1901 >0"]
+}
+
 test "other wording puts nobody in doubt" {
   entry = each(
     "Perhaps Ann",

@@ -137,3 +137,23 @@ pub fn offset_before_cuts(offset: Size, cuts: [Cut]) -> Size {
 
   at
 }
+
+// Returns a note's text with its marks set aside. None is misplaced there, and every space stays.
+pub fn note_without_marks(note: [u8]) -> List<u8> {
+  claim never panics
+  claim terminates
+
+  var kept = List<u8>(), at = 0
+  while at < note.size {
+    decreases note.size - at
+
+    if mark_size(note[at..]) is some(size) {
+      at += size
+    } else {
+      kept.push(note[at])
+      at += 1
+    }
+  }
+
+  kept
+}

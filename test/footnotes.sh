@@ -26,6 +26,10 @@ compare
 echo 'Ann Lee.' > plain
 compare
 
+{ printf 'Ann Lee, 1901 (probably'; repeat 500000 ' [99]'; echo ').'; } > note
+timeout 30 "$PROGRAM" custody 1933 1945 note > rows
+test "$(tail -n 1 rows | tr '\t' '|')" = 'note:1|doubt|||Ann Lee|'
+
 # The mistake is the first of many parentheses that are never closed, and comes after many marks.
 { printf 'Ann Lee'; repeat 500000 '[1]'; repeat 500000 '('; echo .; } > mistake
 code=0

@@ -507,3 +507,10 @@ test "a mark inside a note doesn't hide a doubt" with scenarios {
     expect run_command("custody 1933 1945", input: input) == custody_result(rows)
   })
 }
+
+test "an extra field in when isn't blamed on the year" with scenarios {
+  extra = each(`"uncertain":true`, `"month":"1901-03"`, `"year":1902`)
+  input =
+    `[{"owners":[{"name":"Ann Lee","acquired":{"when":{"year":1901,` + extra + `}},"then":"end"}]}]`
+  expect_refusal("write", input, "1:50", "exactly one")
+}

@@ -36,6 +36,35 @@ test "a mistake in JSON is pointed to" {
   expect complaints(:json, "[\n é")[0].starts_with("f:2:2: ")
 }
 
+test "an extra field in any object of a timeline is never blamed on a good one" {
+  when = each(
+    `"year":1901`,
+    `"ye\u0061r" : 1901 `,
+    `"month":"1901-03"`,
+    `"day":"1901-03-05"`,
+    `"decade":1920`,
+    `"century":18`,
+  )
+  extra = each(`"x":1`, `"year":1901`, `"x":{"when":{}}`)
+  date = `{"when": { ` + when + `},"circa":true}`
+  owner = `{"name":"Bob","acquired":` + date + `,"released":` + date + `,"then":"end"}`
+  file = `[{"owners":[{"name":"Ann","then":"end"}]},{"owners":[` + owner + "]}]"
+  expect complaints(:json, file).is_empty()
+
+  var openings = List<Size>()
+  for at, byte in file.bytes {
+    if byte == '{' { openings.push(at) }
+    if byte != '}' { continue }
+
+    opening = openings.pop() else panic("the braces are in pairs")
+    message = complaints(:json, "{file[..at]},{extra}{file[at..]}")[0]
+    spot = (message.split(':').get(2)?.to_int() else panic("there's a column")) - 1
+    is_when = file[..opening].ends_with(`"when": `)
+    expect message.ends_with(`.when": takes exactly one field`) == is_when
+    expect if is_when { spot == opening } else { at < spot <= at + extra.size }
+  }
+}
+
 test "a carriage return without a line feed is refused, even at the end of the file" {
   expect complaints(:prose, "Ann.\r") == ["f:1:5: a control character isn't allowed"]
   expect complaints(:prose, "Ann.\n\n\r") == ["f:3:1: a control character isn't allowed"]

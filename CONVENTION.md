@@ -176,7 +176,7 @@ space at either end, since prose couldn't keep them.
 
 | A date's field | Holds |
 |-|-|
-| `when` (required) | `{"year": 1901}`, `{"month": "1901-03"}`, `{"day": "1901-03-05"}`, `{"decade": 1920}` or `{"century": 18}` |
+| `when` (required) | Exactly one field: `{"year": 1901}`, `{"month": "1901-03"}`, `{"day": "1901-03-05"}`, `{"decade": 1920}` or `{"century": 18}` |
 | `bound` | `"before"`, `"by"` or `"after"` |
 | `circa` | `true` for `c.` |
 | `uncertain` | `true` for `?` |

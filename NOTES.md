@@ -31,6 +31,7 @@ CONVENTION.md is the full statement of the prose and of the timeline format.
 - `parse` and `write` print the records of several files as one list, in order, with nothing to say
   which file each came from.
 - Prose with no paragraphs gives `[]`, and `[]` gives no prose. An empty file isn't valid JSON.
+- An extra field after a valid one in `when` is reported at the opening brace of `when`.
 - A file that can't be read stops the run, and is reported in place of any mistakes before it.
 - An error's column counts characters, from 1. Its column and its excerpt are those of the file as
   it's written, footnote marks included. A missing last period is pointed to after any last marks.

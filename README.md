@@ -194,5 +194,6 @@ an owner in doubt. `c.` adds no margin, so `Ann Lee, 1901-c. 1946; Bob Ray, 1950
   hundreds of thousands of owners doesn't stall it.
 - That prose gets the same rows after `parse` and `write`, though each timeline is proved to come
   back the same.
-- Which JSON is refused, that no file crashes it, and that it copes with files of a few megabytes.
-  It holds all of its input and output in memory, which takes about 20 times the size of the prose.
+- Which JSON is refused and where its errors point, that no file crashes it, and that it copes with
+  files of a few megabytes. It holds all of its input and output in memory, which takes about 15 to
+  35 times the size of the prose.

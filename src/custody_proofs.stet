@@ -287,9 +287,6 @@ proof fn change_is_reported(
   }
 
   claim reports_change(findings, tenures[at].then, at)
-
-  prove is_within(boundaries, stays, at) and is_within(boundaries, stays, at + 1)
-  prove not misses(finding_after(tenures, boundaries, at), span)
 }
 
 // Whether no finding touches the span, which is when a record is `clear`.

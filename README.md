@@ -50,15 +50,8 @@ A period that could be read in two ways is an error. Double quotes protect any n
     $ echo '"Charles I". "Oliver Cromwell", from ca. 1650.' | tmp/main parse | tmp/main write
     "Charles I". Oliver Cromwell, c. 1650.
 
-Some names need quotes that the program can't ask for, since they look just like other valid prose.
-Without them, an unlisted abbreviation that passes for a word invents a gap (`"Carl Joh. Hansen"`),
-and a last initial or title hides the gap after it (`"Madame B.". Ann Lee`). CONVENTION.md lists
-these, and one rarer kind.
-
 An unquoted part of a place can't begin with a lower-case letter, so `Ann Lee, Paris, sold, 1920.`
-is a mistake. Wording goes in a note, and a place such as `"near Paris"` in quotes. Only the first
-letter tells them apart, so **`Sold` still passes for a place,** and the date after it for an
-acquisition.
+is a mistake. Wording goes in a note, and a place such as `"near Paris"` in quotes.
 
 Footnote marks, from `[1]` to `[99]`, are dropped by `parse` and `custody`, so `write` doesn't bring
 them back. One that begins a line, or has a letter or a digit straight after it, is a mistake. So is
@@ -112,10 +105,39 @@ empty.
   ends are set aside. That owner's dates give no years. Capitals don't matter, here or in
   `the artist`.
 
-**Other wording isn't interpreted.** "Perhaps Ann Lee", "Unknown owner", "(probably a gift)" and
-"(confiscated in 1938)" raise no doubt and give no years, so a record that has them can be `clear`.
-So can one whose gap is hidden by a name that needed quotes, as described above. Only a note's marks
-are set aside, so "(probably[1][2])" raises a doubt, but "(probably[1],[2])" doesn't.
+## Limits that can mislead
+The program goes by punctuation and spelling, so it can read a record in a way that its writer
+didn't mean. Except for the last, the cases below get no error or warning.
+
+**A gap, a transfer or an owner can be invented or lost.**
+- Some names need quotes that the program can't ask for. An unlisted abbreviation that passes for a
+  word invents a gap, so write `"Carl Joh. Hansen"`. A last initial or title hides the gap after it,
+  so write `"Madame B.". Ann Lee`. CONVENTION.md lists these, and one rarer kind.
+- Single quotes count as apostrophes and protect nothing, so `'Lee; Ray'` is two owners.
+- A dealer in parentheses after an abbreviation becomes a note, and the gap is lost, as in
+  `Washington, D.C. (Cy Dow, Paris);`.
+- `?` never ends an entry, so `Paris? Cy Dow` is one place.
+- Two signs between footnote marks aren't refused, so `Vienna.[1], & [2] Cy Dow` is one place.
+- A footnote's own text becomes an owner if its mark doesn't begin a line, as in
+  `Bob Ray.[1] [1] Letter from Cy Dow, 1950.`
+- Files joined with no blank line between them merge two records. Naming each file on the command
+  line keeps them apart.
+
+**A record can be `clear` and still need research.**
+- Most wording isn't interpreted. "Perhaps Ann Lee", "Unknown owner", "(probably a gift)" and
+  "(confiscated in 1938)" raise no doubt and give no years.
+- `(probably[1],[2])` raises no doubt, since its comma stays in the note. `(probably[1][2])` does.
+- Wording that begins with a capital passes for a place, so `Ann Lee, Paris, Sold, 1920.` says that
+  she acquired the work in 1920.
+- A last owner with no parting date is taken to have the work still, so `Ann Lee, 1650.` is `clear`
+  for 1933 to 1945. So is `the artist, 1950.`, since a first owner of that name always had it.
+- `c.` adds no margin, so `Ann Lee, 1901-c. 1946; Bob Ray, 1950.` is `clear` for 1933 to 1945.
+- `1900s` is always a decade, and never the century.
+
+**The output can be misread.**
+- The table has no quoting, so a name that begins with `"` can swallow rows in a CSV reader. Turn
+  off the reader's quoting.
+- `5 March, 1901` is refused with a message about the year, though the comma is at fault.
 
 ## How sure it is
 **Proved about writing and reading back**

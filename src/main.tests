@@ -14,6 +14,49 @@ fn with_tool(scene: fn()) {
   scenarios.run(main, autostart: false, files: files.map(x => (x.0, x.1.bytes)), scene)
 }
 
+// Checks that `parse` prints these owners as its one record. They're in JSON, less the white space.
+fn expect_owners(input: Str, owners: [Str]) {
+  stdout = json.pretty(`[{"owners":[` + owners.join(",") + "]}]") + "\n"
+  with_tool(() => {
+    expect run_command("parse", input: input) == CommandResult { stdout }
+  })
+}
+
+// Checks that a run was refused at `spot`, with a message that has `advice` in it.
+fn expect_refusal(run: CommandResult, spot: Str, advice: Str = "") {
+  expect run.exit_code == 1 and run.stdout == ""
+
+  message = run.stderr.cut('\n').0
+  expect message.starts_with("{spot}: ") and message.contains(advice)
+}
+
+const custody_header = "record\tfinding\tearliest\tlatest\towner\tnext\n"
+
+// Returns what `custody` prints for these rows, which have bars in place of tabs.
+fn custody_result(rows: Str) -> CommandResult {
+  CommandResult { stdout: custody_header + rows.replace("|", "\t") }
+}
+
+// Screens these one-line records together for 1933 to 1945, from standard input and from a file.
+// Each comes with the rows that it has to get, less their first field.
+fn expect_rows(records: [(Text, List<Text>)]) {
+  input = records.map(((prose, _)) => "{prose}\n").join("\n")
+  var expected = ""
+  for index, (_, rows) in records {
+    for row in rows { expected.add("<stdin>:{2 * index + 1}|{row}\n") }
+  }
+
+  with_tool(() => {
+    expect run_command("custody 1933 1945", input: input) == custody_result(expected)
+
+    scenarios.write_file("works.txt", input)
+    expect run_command("custody 1933 1945 works.txt")
+      == custody_result(expected.replace("<stdin>", "works.txt"))
+  })
+}
+
+// Converting with `parse` and `write`
+
 test "parse prints timelines as JSON" with scenarios {
   with_tool(() => {
     expect run_command("parse", input: "A. Lee, 1901?. Bob.") == CommandResult {
@@ -59,226 +102,101 @@ test "no paragraphs make no timelines" with scenarios {
   })
 }
 
-test "a mistake in any file leaves no output, and all are reported" with scenarios {
+test "write puts quotes around a place in lower case, but not a name" with scenarios {
+  input = `[{"owners": [{"name": "the artist", "place": "near Paris", `
+    + `"acquired": {"when": {"year": 1901}, "bound": "by"}, `
+    + `"notes": ["see [1],[2]"], "then": "end"}]}]`
   with_tool(() => {
-    expect run_command("parse ann bad -", input: "Bob") == CommandResult {
-      exit_code: 1,
-      stderr: """
-        bad:1:10: this period could be a gap or part of a name; put the whole name or place in quotes, with the period inside them only if it's part of it
-          Charles I. Ann Lee.
-                   ^
-        <stdin>:1:4: a paragraph has to end with a period
-          Bob
-             ^
-
-        """,
-    }
-
-    refused = run_command("write ann")
-    expect refused.exit_code == 1
-      and refused.stdout == ""
-      and refused.stderr.starts_with("ann:1:1: ")
+    expect run_command("write", input: input)
+      == CommandResult { stdout: `the artist, "near Paris", by 1901 (see [1],[2]).` + "\n" }
   })
 }
 
-test "a missing file or a wrong command exits with 2" with scenarios {
-  with_tool(() => {
-    expect run_command("parse ann x")
-      == CommandResult { exit_code: 2, stderr: "provenance: \"x\": no such file or folder\n" }
-    expect run_command("").exit_code == 2
-    expect run_command("--help").stdout.contains("usage")
-  })
-}
-
-const custody_header = "record\tfinding\tearliest\tlatest\towner\tnext\n"
-
-// Returns what `custody` prints for these rows, which have bars in place of tabs.
-fn custody_result(rows: Str) -> CommandResult {
-  CommandResult { stdout: custody_header + rows.replace("|", "\t") }
-}
+// Screening with `custody`
 
 test "custody finds a gap, a transfer, a clear record and a start" with scenarios {
-  file = """
-    Ann Lee, Paris, 1901; Bob Ray, Vienna, 1925-1936. Cy Dow, Zurich, by 1950; City Museum, 1962.
-
-    Ann Lee, Paris, 1901; Bob Ray, Vienna, 1925; Cy Dow, Berlin, 5 March 1938; City Museum, 1962.
-
-    Ann Lee, Paris, 1850. Bob Ray, Boston, 1925; City Museum, 1962.
-
-    Cy Dow, New York, 1951; City Museum, 1962.
-
-    """
-
-  rows = """
-    works.txt:1|gap|1936|1950|Bob Ray|Cy Dow
-    works.txt:3|transfer|1938|1938|Bob Ray|Cy Dow
-    works.txt:5|clear|||Bob Ray|
-    works.txt:7|start||1951||Cy Dow
-
-    """
-
-  with_tool(() => {
-    scenarios.write_file("works.txt", file)
-    expect run_command("custody 1933 1945 works.txt") == custody_result(rows)
-  })
+  expect_rows([
+    (
+      "Ann Lee, Paris, 1901; Bob Ray, Vienna, 1925-1936. Cy Dow, Zurich, by 1950; City Museum, 1962.",
+      ["gap|1936|1950|Bob Ray|Cy Dow"],
+    ),
+    (
+      "Ann Lee, Paris, 1901; Bob Ray, Vienna, 1925; Cy Dow, Berlin, 5 March 1938; City Museum, 1962.",
+      ["transfer|1938|1938|Bob Ray|Cy Dow"],
+    ),
+    ("Ann Lee, Paris, 1850. Bob Ray, Boston, 1925; City Museum, 1962.", ["clear|||Bob Ray|"]),
+    ("Cy Dow, New York, 1951; City Museum, 1962.", ["start||1951||Cy Dow"]),
+  ])
 }
 
 test "custody takes years from vague dates" with scenarios {
-  input = """
-    Ann Lee, 19th century; Bob Ray, c. 1910; Cy Dow; City Museum, 1950s.
-
-    Ann Lee, by 1900 until after 1940. Bob Ray, 1950?.
-
-    Ann Lee, 1890; Bob Ray, c. 1900. Cy Dow, before 1932.
-
-    Ann Lee, 1890-1930s; Bob Ray, after 1935.
-
-    """
-
-  rows = """
-    <stdin>:1|transfer|1800|1959|Ann Lee|Bob Ray
-    <stdin>:1|transfer|1800|1959|Bob Ray|Cy Dow
-    <stdin>:3|gap|1940||Ann Lee|Bob Ray
-    <stdin>:5|clear|||Cy Dow|
-    <stdin>:7|transfer|1935|1939|Ann Lee|Bob Ray
-
-    """
-
-  with_tool(() => {
-    expect run_command("custody 1933 1945", input: input) == custody_result(rows)
-  })
+  expect_rows([
+    (
+      "Ann Lee, 19th century; Bob Ray, c. 1910; Cy Dow; City Museum, 1950s.",
+      ["transfer|1800|1959|Ann Lee|Bob Ray", "transfer|1800|1959|Bob Ray|Cy Dow"],
+    ),
+    ("Ann Lee, by 1900 until after 1940. Bob Ray, 1950?.", ["gap|1940||Ann Lee|Bob Ray"]),
+    ("Ann Lee, 1890; Bob Ray, c. 1900. Cy Dow, before 1932.", ["clear|||Cy Dow|"]),
+    ("Ann Lee, 1890-1930s; Bob Ray, after 1935.", ["transfer|1935|1939|Ann Lee|Bob Ray"]),
+  ])
 }
 
 test "custody doesn't rely on the dates of an owner in doubt" with scenarios {
-  input = """
-    Ann Lee, 1900-1920; Possibly Bob Ray, 1920-1950; City Museum, 1950.
-
-    Ann Lee, 1900; Bob Ray, 1920 (?); City Museum, 1950.
-
-    Ann Lee, Paris?, 1920 (probably a gift); City Museum, 1950.
-
-    Ann Lee (Probably), 1990; Bob Ray, 1920.
-
-    """
-
-  rows = """
-    <stdin>:1|doubt|1920|1950|Possibly Bob Ray|
-    <stdin>:3|transfer|1900|1950|Ann Lee|Bob Ray
-    <stdin>:3|doubt|1900|1950|Bob Ray|
-    <stdin>:5|clear|||Ann Lee|
-    <stdin>:7|start||1990||Ann Lee
-    <stdin>:7|doubt||1990|Ann Lee|
-
-    """
-
-  with_tool(() => {
-    expect run_command("custody 1933 1945", input: input) == custody_result(rows)
-  })
+  expect_rows([
+    (
+      "Ann Lee, 1900-1920; Possibly Bob Ray, 1920-1950; City Museum, 1950.",
+      ["doubt|1920|1950|Possibly Bob Ray|"],
+    ),
+    (
+      "Ann Lee, 1900; Bob Ray, 1920 (?); City Museum, 1950.",
+      ["transfer|1900|1950|Ann Lee|Bob Ray", "doubt|1900|1950|Bob Ray|"],
+    ),
+    ("Ann Lee, Paris?, 1920 (probably a gift); City Museum, 1950.", ["clear|||Ann Lee|"]),
+    ("Ann Lee (Probably), 1990; Bob Ray, 1920.", ["start||1990||Ann Lee", "doubt||1990|Ann Lee|"]),
+  ])
 }
 
 test "custody stretches a finding to an approximate or doubted date" with scenarios {
-  input = """
-    Ann Lee, 1901-c. 1938; Bob Ray, 1950.
-
-    Ann Lee, 1901-1950; Bob Ray (?), 1940.
-
-    Ann Lee, 1901-1920; Bob Ray, 1960?.
-
-    Ann Lee, 1901-1950. Bob Ray, c. 1944.
-
-    """
-
-  rows = """
-    <stdin>:1|transfer|1938|1950|Ann Lee|Bob Ray
-    <stdin>:3|transfer|1940|1950|Ann Lee|Bob Ray
-    <stdin>:3|doubt|1940||Bob Ray|
-    <stdin>:5|transfer|1920|1960|Ann Lee|Bob Ray
-    <stdin>:7|gap|1944||Ann Lee|Bob Ray
-
-    """
-
-  with_tool(() => {
-    expect run_command("custody 1933 1945", input: input) == custody_result(rows)
-  })
+  expect_rows([
+    ("Ann Lee, 1901-c. 1938; Bob Ray, 1950.", ["transfer|1938|1950|Ann Lee|Bob Ray"]),
+    (
+      "Ann Lee, 1901-1950; Bob Ray (?), 1940.",
+      ["transfer|1940|1950|Ann Lee|Bob Ray", "doubt|1940||Bob Ray|"],
+    ),
+    ("Ann Lee, 1901-1920; Bob Ray, 1960?.", ["transfer|1920|1960|Ann Lee|Bob Ray"]),
+    ("Ann Lee, 1901-1950. Bob Ray, c. 1944.", ["gap|1944||Ann Lee|Bob Ray"]),
+  ])
 }
 
 test "custody stretches a finding no further than it has to" with scenarios {
-  input = """
-    Ann Lee, 1901-c. 1949; Bob Ray, 1950.
-
-    Ann Lee, 1901-1940s?; Bob Ray, 1948.
-
-    Ann Lee, 1901 until after c. 1938; Bob Ray, 1950.
-
-    Ann Lee, 1901; Bob Ray, c. 1940; Cy Dow, 1950.
-
-    """
-
-  rows = """
-    <stdin>:1|clear|||Ann Lee|
-    <stdin>:3|clear|||Ann Lee|
-    <stdin>:5|clear|||Ann Lee|
-    <stdin>:7|transfer|1901|1950|Ann Lee|Bob Ray
-
-    """
-
-  with_tool(() => {
-    expect run_command("custody 1933 1945", input: input) == custody_result(rows)
-  })
+  expect_rows([
+    ("Ann Lee, 1901-c. 1949; Bob Ray, 1950.", ["clear|||Ann Lee|"]),
+    ("Ann Lee, 1901-1940s?; Bob Ray, 1948.", ["clear|||Ann Lee|"]),
+    ("Ann Lee, 1901 until after c. 1938; Bob Ray, 1950.", ["clear|||Ann Lee|"]),
+    ("Ann Lee, 1901; Bob Ray, c. 1940; Cy Dow, 1950.", ["transfer|1901|1950|Ann Lee|Bob Ray"]),
+  ])
 }
 
 test "custody reports conflicts, in whole years" with scenarios {
-  input = """
-    Ann Lee, 1901-1950; Bob Ray, 1960.
-
-    Ann Lee, 1750; Bob Ray, 1760. Cy Dow; Di Fox, by 1740; Ed Gray, 1700.
-
-    Ann Lee, 1901-1950; Bob Ray, by 1960.
-
-    Ann Lee, June 1920; Bob Ray, March 1920.
-
-    """
-
-  rows = """
-    <stdin>:1|conflict|||Ann Lee|Bob Ray
-    <stdin>:3|conflict|||Bob Ray|Di Fox
-    <stdin>:5|clear|||Ann Lee|
-    <stdin>:7|clear|||Bob Ray|
-
-    """
-
-  with_tool(() => {
-    expect run_command("custody 1933 1945", input: input) == custody_result(rows)
-  })
+  expect_rows([
+    ("Ann Lee, 1901-1950; Bob Ray, 1960.", ["conflict|||Ann Lee|Bob Ray"]),
+    (
+      "Ann Lee, 1750; Bob Ray, 1760. Cy Dow; Di Fox, by 1740; Ed Gray, 1700.",
+      ["conflict|||Bob Ray|Di Fox"],
+    ),
+    ("Ann Lee, 1901-1950; Bob Ray, by 1960.", ["clear|||Ann Lee|"]),
+    ("Ann Lee, June 1920; Bob Ray, March 1920.", ["clear|||Bob Ray|"]),
+  ])
 }
 
 test "custody reports the time before the first owner and after the last" with scenarios {
-  input = """
-    Ann Lee, 1932-1946.
-
-    Ann Lee, 1933-1945.
-
-    The Artist; Bob Ray, 1960.
-
-    Ann Lee, 1900 until c. 1990.
-
-    Ann Lee.
-
-    """
-
-  rows = """
-    <stdin>:1|clear|||Ann Lee|
-    <stdin>:3|start||1933||Ann Lee
-    <stdin>:3|end|1945||Ann Lee|
-    <stdin>:5|clear|||The Artist|
-    <stdin>:7|end|1900||Ann Lee|
-    <stdin>:9|start||||Ann Lee
-
-    """
-
-  with_tool(() => {
-    expect run_command("custody 1933 1945", input: input) == custody_result(rows)
-  })
+  expect_rows([
+    ("Ann Lee, 1932-1946.", ["clear|||Ann Lee|"]),
+    ("Ann Lee, 1933-1945.", ["start||1933||Ann Lee", "end|1945||Ann Lee|"]),
+    ("The Artist; Bob Ray, 1960.", ["clear|||The Artist|"]),
+    ("Ann Lee, 1900 until c. 1990.", ["end|1900||Ann Lee|"]),
+    ("Ann Lee.", ["start||||Ann Lee"]),
+  ])
 }
 
 test "custody names each record by its file and its first line" with scenarios {
@@ -311,38 +229,6 @@ test "custody prints only its header if there are no records" with scenarios {
   with_tool(() => { expect run_command("custody 100 9999") == custody_result("") })
 }
 
-test "custody reports mistakes and missing files just as parse does" with scenarios {
-  input = "Ann Lee, 1901.\n\nCharles I. Oliver Cromwell.\n"
-  with_tool(() => {
-    refused = run_command("custody 1933 1945", input: input)
-    expect refused.exit_code == 1
-      and refused.stdout == ""
-      and refused.stderr.starts_with("<stdin>:3:10: ")
-
-    files = each("", " ann bad -", " bad x")
-    expect run_command("custody 1933 1945{files}", input: input)
-      == run_command("parse{files}", input: input)
-  })
-}
-
-test "a span that isn't two years in order is a wrong command" with scenarios {
-  span = each(
-    "1945 1933",
-    "99 1945",
-    "1933 10000",
-    "1933",
-    "",
-    "1933 ann",
-    "1930s 1945",
-    "+1933 1945",
-    "0933 1945",
-  )
-  with_tool(() => {
-    refused = run_command("custody {span}", input: "Ann Lee, 1901.\n")
-    expect refused.exit_code == 2 and refused.stdout == ""
-  })
-}
-
 test "prose gets the same rows, but for record, after parse and write" with scenarios {
   input = """
     "the Artist" ,until ca.1930 ;
@@ -362,13 +248,7 @@ test "prose gets the same rows, but for record, after parse and write" with scen
   })
 }
 
-// Checks that `parse` prints these owners as its one record. They're in JSON, less the white space.
-fn expect_owners(input: Str, owners: [Str]) {
-  stdout = json.pretty(`[{"owners":[` + owners.join(",") + "]}]") + "\n"
-  with_tool(() => {
-    expect run_command("parse", input: input) == CommandResult { stdout }
-  })
-}
+// Footnote marks
 
 test "parse drops footnote marks after transfers and gaps" with scenarios {
   expect_owners("Ann Lee, Paris, 1901;[1] Bob Ray, London.[2] Cy Dow, by 1950.[3]\n", [
@@ -396,6 +276,14 @@ test "an abbreviation keeps its period before a footnote mark" with scenarios {
   ])
 }
 
+test "write doesn't bring footnote marks back, and keeps text that looks like one" with scenarios {
+  with_tool(() => {
+    parsed = run_command("parse", input: `"Lot [1]"[2], Rome[3] (see [4]) [5].[6]`)
+    expect run_command("write", input: parsed.stdout)
+      == CommandResult { stdout: `"Lot [1]", Rome (see [4]).` + "\n" }
+  })
+}
+
 test "custody drops footnote marks" with scenarios {
   file = """
     Ann Lee, Paris, 1901;[1]
@@ -417,7 +305,19 @@ test "custody drops footnote marks" with scenarios {
   })
 }
 
-test "misplaced marks, other brackets and unclear periods are still mistakes" with scenarios {
+test "a footnote mark inside a note doesn't hide a doubt" with scenarios {
+  expect_rows([
+    ("Ann Lee, 1901 (probably[1]).", ["start||||Ann Lee", "doubt|||Ann Lee|"]),
+    (
+      "The artist; Bob Ray (? [2][3]), 1920; Cy Dow, 1950.",
+      ["transfer||1950|The artist|Bob Ray", "doubt||1950|Bob Ray|"],
+    ),
+    ("Ann Lee, 1901 (probably a gift[1]).", ["clear|||Ann Lee|"]),
+  ])
+}
+
+test "a misplaced mark, another bracket or an unclear period is refused at its spot"
+    with scenarios {
   (input, spot) = each(
     ("Ann Lee, 1901; Bob Ray, 1950.\n[1] See the stock book.\n", "2:1"),
     ("Ann Lee, 1901; Bob Ray, 1950.\n\n  [1] See the stock book.\n", "3:3"),
@@ -427,31 +327,8 @@ test "misplaced marks, other brackets and unclear periods are still mistakes" wi
     ("Charles I.[1] Oliver Cromwell.\n", "1:10"),
     ("Ann Lee.[1]\n\nAnn Lee;[1]\nZoë[2]; Charles I.[3] Oliver Cromwell.\n", "4:18"),
   )
-  with_tool(() => {
-    refused = run_command(each("parse", "custody 1933 1945"), input: input)
-    expect refused.exit_code == 1
-      and refused.stdout == ""
-      and refused.stderr.starts_with("<stdin>:{spot}: ")
-  })
-}
-
-test "write doesn't bring footnote marks back, and keeps text that looks like one" with scenarios {
-  with_tool(() => {
-    parsed = run_command("parse", input: `"Lot [1]"[2], Rome[3] (see [4]) [5].[6]`)
-    expect run_command("write", input: parsed.stdout)
-      == CommandResult { stdout: `"Lot [1]", Rome (see [4]).` + "\n" }
-  })
-}
-
-// Checks that the input is refused at `spot`, with a message that has `advice` in it.
-fn expect_refusal(command: Str, input: Str, spot: Str, advice: Str) {
-  with_tool(() => {
-    refused = run_command(command, input: input)
-    expect refused.exit_code == 1 and refused.stdout == ""
-
-    message = refused.stderr.cut('\n').0
-    expect message.starts_with("<stdin>:{spot}: ") and message.contains(advice)
-  })
+  command = each("parse", "custody 1933 1945")
+  with_tool(() => expect_refusal(run_command(command, input: input), "<stdin>:{spot}"))
 }
 
 test "a list of footnote marks is refused at its punctuation" with scenarios {
@@ -461,7 +338,40 @@ test "a list of footnote marks is refused at its punctuation" with scenarios {
     ("Ann Lee, Paris;[1] - [3] Bob Ray.\n", "1:20"),
     ("Ann Lee[1],[2] Paris.\n", "1:11"),
   )
-  expect_refusal(each("custody 1933 1945", "parse"), input, spot, "[1][2]")
+  command = each("parse", "custody 1933 1945")
+  with_tool(() => expect_refusal(run_command(command, input: input), "<stdin>:{spot}", "[1][2]"))
+}
+
+// Mistakes in the input
+
+test "a mistake in any file leaves no output, and all are reported" with scenarios {
+  with_tool(() => {
+    expect run_command("parse ann bad -", input: "Bob") == CommandResult {
+      exit_code: 1,
+      stderr: """
+        bad:1:10: this period could be a gap or part of a name; put the whole name or place in quotes, with the period inside them only if it's part of it
+          Charles I. Ann Lee.
+                   ^
+        <stdin>:1:4: a paragraph has to end with a period
+          Bob
+             ^
+
+        """,
+    }
+
+    expect_refusal(run_command("write ann"), "ann:1:1")
+  })
+}
+
+test "custody reports mistakes and missing files just as parse does" with scenarios {
+  input = "Ann Lee, 1901.\n\nCharles I. Oliver Cromwell.\n"
+  with_tool(() => {
+    expect_refusal(run_command("custody 1933 1945", input: input), "<stdin>:3:10")
+
+    files = each("", " ann bad -", " bad x")
+    expect run_command("custody 1933 1945{files}", input: input)
+      == run_command("parse{files}", input: input)
+  })
 }
 
 test "wording after a comma isn't taken for a place" with scenarios {
@@ -471,46 +381,42 @@ test "wording after a comma isn't taken for a place" with scenarios {
     ("Ann Lee, near Paris.\n", "1:10"),
   )
   advice = "wording goes in a note, and such a place in quotes"
-  expect_refusal(each("custody 1933 1945", "parse"), input, spot, advice)
-}
-
-test "write puts quotes around a place in lower case, but not a name" with scenarios {
-  input = `[{"owners": [{"name": "the artist", "place": "near Paris", `
-    + `"acquired": {"when": {"year": 1901}, "bound": "by"}, `
-    + `"notes": ["see [1],[2]"], "then": "end"}]}]`
-  with_tool(() => {
-    expect run_command("write", input: input)
-      == CommandResult { stdout: `the artist, "near Paris", by 1901 (see [1],[2]).` + "\n" }
-  })
-}
-
-test "a mark inside a note doesn't hide a doubt" with scenarios {
-  input = """
-    Ann Lee, 1901 (probably[1]).
-
-    The artist; Bob Ray (? [2][3]), 1920; Cy Dow, 1950.
-
-    Ann Lee, 1901 (probably a gift[1]).
-
-    """
-
-  rows = """
-    <stdin>:1|start||||Ann Lee
-    <stdin>:1|doubt|||Ann Lee|
-    <stdin>:3|transfer||1950|The artist|Bob Ray
-    <stdin>:3|doubt||1950|Bob Ray|
-    <stdin>:5|clear|||Ann Lee|
-
-    """
-
-  with_tool(() => {
-    expect run_command("custody 1933 1945", input: input) == custody_result(rows)
-  })
+  command = each("parse", "custody 1933 1945")
+  with_tool(() => expect_refusal(run_command(command, input: input), "<stdin>:{spot}", advice))
 }
 
 test "an extra field in when isn't blamed on the year" with scenarios {
   extra = each(`"uncertain":true`, `"month":"1901-03"`, `"year":1902`)
   input =
     `[{"owners":[{"name":"Ann Lee","acquired":{"when":{"year":1901,` + extra + `}},"then":"end"}]}]`
-  expect_refusal("write", input, "1:50", "exactly one")
+  with_tool(() => expect_refusal(run_command("write", input: input), "<stdin>:1:50", "exactly one"))
+}
+
+// Wrong commands and missing files
+
+test "a missing file or a wrong command exits with 2" with scenarios {
+  with_tool(() => {
+    expect run_command("parse ann x")
+      == CommandResult { exit_code: 2, stderr: "provenance: \"x\": no such file or folder\n" }
+    expect run_command("").exit_code == 2
+    expect run_command("--help").stdout.contains("usage")
+  })
+}
+
+test "a span that isn't two years in order is a wrong command" with scenarios {
+  span = each(
+    "1945 1933",
+    "99 1945",
+    "1933 10000",
+    "1933",
+    "",
+    "1933 ann",
+    "1930s 1945",
+    "+1933 1945",
+    "0933 1945",
+  )
+  with_tool(() => {
+    refused = run_command("custody {span}", input: "Ann Lee, 1901.\n")
+    expect refused.exit_code == 2 and refused.stdout == ""
+  })
 }

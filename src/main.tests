@@ -87,6 +87,21 @@ test "parse prints timelines as JSON" with scenarios {
   })
 }
 
+test "parse reads wrapped lines, a BOM, other spellings of dates and escapes" with scenarios {
+  file = "\u{feff}Zoë Lee (1842-1924), St. Louis,\r\n"
+    + "  Missouri (?), from March 5, 1901 until ca. 1920s (lot 4;\r\np. 12).\r\n"
+  input = `"Ann \"Nan\" Lee" (1\) gift).` + "\n"
+  expected = `[{"owners":[{"name":"Zoë Lee","name_notes":["1842-1924"],`
+    + `"place":"St. Louis, Missouri","place_notes":["?"],"acquired":{"when":{"day":"1901-03-05"}},`
+    + `"released":{"when":{"decade":1920},"circa":true},"notes":["lot 4; p. 12"],"then":"end"}]},`
+    + `{"owners":[{"name":"Ann \"Nan\" Lee","notes":["1) gift"],"then":"end"}]}]`
+  with_tool(() => {
+    scenarios.write_file("a.txt", file)
+    expect run_command("parse a.txt -", input: input)
+      == CommandResult { stdout: json.pretty(expected) + "\n" }
+  })
+}
+
 test "write undoes parse, for files and standard input in order" with scenarios {
   with_tool(() => {
     parsed = run_command("parse ann - sample", input: "Bob.")
@@ -97,8 +112,30 @@ test "write undoes parse, for files and standard input in order" with scenarios 
 
 test "no paragraphs make no timelines" with scenarios {
   with_tool(() => {
-    expect run_command("parse") == CommandResult { stdout: "[]\n" }
+    expect run_command("parse", input: each("", "\n \t\n")) == CommandResult { stdout: "[]\n" }
     expect run_command("write", input: "[]") == CommandResult {}
+  })
+}
+
+test "write prints several files as one, with the quotes and escapes that they need"
+    with scenarios {
+  first = `[{"owners": [{"name": "Charles I", "then": "possible_gap"}, `
+    + `{"name": "Knoedler & Co.", "then": "direct"}, {"name": "Ann Lee", "then": "possible_gap"}, `
+    + `{"name": "van Gogh", "then": "direct"}, `
+    + `{"name": "City Museum", "place": "Washington, D.C.", "then": "end"}]}]`
+  second = `[{"owners": [{"name": "Ann \"Nan\" Lee", "name_notes": ["1) heir"], `
+    + `"acquired": {"when": {"century": 18}}, `
+    + `"released": {"when": {"month": "1801-05"}, "bound": "before", "uncertain": true}, `
+    + `"notes": ["a (b) c"], "then": "end"}]}]`
+  paragraphs = [
+    `"Charles I". Knoedler & Co.; Ann Lee. "van Gogh"; City Museum, Washington, D.C.`,
+    `"Ann \"Nan\" Lee" (1\) heir), 18th century until before May 1801? (a (b) c).`,
+  ]
+  with_tool(() => {
+    scenarios.write_file("a.json", first)
+    scenarios.write_file("b.json", second)
+    expect run_command("write a.json b.json")
+      == CommandResult { stdout: paragraphs.join("\n\n") + "\n" }
   })
 }
 
@@ -316,11 +353,24 @@ test "a footnote mark inside a note doesn't hide a doubt" with scenarios {
   ])
 }
 
+// README.md warns of each of these.
+test "what's left between or after marks is read as part of the record" with scenarios {
+  expect_rows([
+    ("Ann Lee, 1901 (probably[1],[2]).", ["clear|||Ann Lee|"]),
+    ("Ann Lee, 1901; Bob Ray, Vienna.[1], & [2] Cy Dow, 1950.", ["clear|||Ann Lee|"]),
+    (
+      "Ann Lee, until 1901; Bob Ray.[1] [1] Letter from Cy Dow, 1950.",
+      ["gap|1901|1950|Bob Ray|Letter from Cy Dow"],
+    ),
+  ])
+}
+
 test "a misplaced mark, another bracket or an unclear period is refused at its spot"
     with scenarios {
   (input, spot) = each(
     ("Ann Lee, 1901; Bob Ray, 1950.\n[1] See the stock book.\n", "2:1"),
     ("Ann Lee, 1901; Bob Ray, 1950.\n\n  [1] See the stock book.\n", "3:3"),
+    ("Ann Lee, 1901.[1]\n\n  [1] See the stock book.\n", "3:3"),
     ("\u{feff}[1] Ann Lee.\n", "1:1"),
     ("Ann[1]Lee, Paris.\n", "1:4"),
     ("Claude Monet [1840-1926], Giverny.\n", "1:14"),
@@ -363,6 +413,17 @@ test "a mistake in any file leaves no output, and all are reported" with scenari
   })
 }
 
+test "a mistake's spot counts from the top of its own file, and takes in the indent"
+    with scenarios {
+  with_tool(() => {
+    scenarios.write_file("a.txt", "Ann Lee (gift.\n")
+    scenarios.write_file("b.txt", "Bob Ray.\n\n  Cy Dow, 1910-1901.\n")
+    refused = run_command("parse a.txt b.txt")
+    expect_refusal(refused, "a.txt:1:9")
+    expect refused.stderr.contains("\nb.txt:3:16: ")
+  })
+}
+
 test "custody reports mistakes and missing files just as parse does" with scenarios {
   input = "Ann Lee, 1901.\n\nCharles I. Oliver Cromwell.\n"
   with_tool(() => {
@@ -392,6 +453,13 @@ test "an extra field in when isn't blamed on the year" with scenarios {
   with_tool(() => expect_refusal(run_command("write", input: input), "<stdin>:1:50", "exactly one"))
 }
 
+test "an extra field is pointed to in its own when, whatever braces come before" with scenarios {
+  input = `[{"owners":[{"name":"Ann {Lee}",`
+    + "\n"
+    + `"released":{"when":{"decade":1920,"circa":true}},"then":"end"}]}]`
+  with_tool(() => expect_refusal(run_command("write", input: input), "<stdin>:2:20", "exactly one"))
+}
+
 // Wrong commands and missing files
 
 test "a missing file or a wrong command exits with 2" with scenarios {
@@ -400,6 +468,13 @@ test "a missing file or a wrong command exits with 2" with scenarios {
       == CommandResult { exit_code: 2, stderr: "provenance: \"x\": no such file or folder\n" }
     expect run_command("").exit_code == 2
     expect run_command("--help").stdout.contains("usage")
+  })
+}
+
+test "a missing file is reported in place of the mistakes before it" with scenarios {
+  with_tool(() => {
+    expect run_command("parse bad x")
+      == CommandResult { exit_code: 2, stderr: "provenance: \"x\": no such file or folder\n" }
   })
 }
 

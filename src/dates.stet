@@ -21,6 +21,7 @@ pub data Date {
   uncertain: Bool = false,  // "1901?": perhaps then
 }
 
+pub Span is Json
 pub Date is Json { omits_defaults = true }
 
 // A year, a month and a day, which are only for comparing.

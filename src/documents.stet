@@ -1,6 +1,6 @@
 // Reads whole files, of prose or of JSON, and reports their mistakes.
-import json
 import ./diagnostics { Diagnostic }
+import ./json_errors
 import ./reader
 import ./timelines { Timeline }
 
@@ -59,23 +59,10 @@ fn read_prose(file_name: Str, text: Str) -> List<Record> {
   all
 }
 
-fn diagnose_json(text: Str, e: json.Error) -> Diagnostic {
-  // An error that has no offset is about the text as a whole.
-  at = e.offset else 0
-
-  // The library has a more exact reason for each value that's really wrong. It gives this one to a
-  // good field of `when` that's followed by another.
-  path = e.path.cut_last('.').0
-  if path.ends_with(".when") and "{e.reason}" == "isn't valid" {
-    opening = text[..at].find_last('{') else panic("a field is inside an object")
-    return Diagnostic { at: opening, message: "\"{path}\": takes exactly one field" }
-  }
-
-  Diagnostic { at, message: "{e}" }
-}
-
 fn read_json(file_name: Str, text: Str) -> List<Record> {
-  decoded = timelines.from_json(text) catch e { fail Mistakes { found: [diagnose_json(text, e)] } }
+  decoded = timelines.from_json(text) catch e {
+    fail Mistakes { found: [json_errors.diagnose(text, e)] }
+  }
 
   var all = List<Record>()
   for timeline in take decoded { all.push(Record { source: file_name, timeline }) }

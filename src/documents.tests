@@ -65,6 +65,17 @@ test "an extra field in any object of a timeline is never blamed on a good one" 
   }
 }
 
+test "a wrong field in when keeps its own reason, even with an extra one after it" {
+  (field, reason) = each(
+    (`"year":19`, "must be 100 to 9999"),
+    (`"decade":1901`, "must be a year that ends in 0"),
+    (`"month":"1901-03,"`, "must be a year and month"),
+    (`"{\"year":1901`, "its name must be"),
+  )
+  file = `[{"owners":[{"name":"Ann","acquired":{"when":{` + field + `,"x":1}},"then":"end"}]}]`
+  expect complaints(:json, file)[0].contains(reason)
+}
+
 test "a carriage return without a line feed is refused, even at the end of the file" {
   expect complaints(:prose, "Ann.\r") == ["f:1:5: a control character isn't allowed"]
   expect complaints(:prose, "Ann.\n\n\r") == ["f:3:1: a control character isn't allowed"]

@@ -7,7 +7,7 @@ test "no file's name can split a row" {
     (` é "a\b"`, ` é "a\b"`),
     (`{"a"}`, `{"a"}`),
   )
-  records = documents.read(:prose, name, "Ann.")
+  records = documents.read<Record>(name, "Ann.")
   expect table_of(records, YearSpan { from: 1933, to: 1945 })
     == "{header}{shown}:1\tstart\t\t\t\tAnn\n"
 }

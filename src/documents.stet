@@ -4,19 +4,20 @@ import ./json_errors
 import ./reader
 import ./timelines { Timeline }
 
-pub type Format = prose | json
-
-// `source` is the file's name, and for prose also a colon and the line where the paragraph begins.
+// A paragraph of prose. `source` is its file's name, a colon and the line where it begins.
 pub data Record { source: Text, timeline: Timeline }
 
 // Each message is ready to print.
 pub data Refusal { messages: List<Text> }
 
-data Mistakes { found: List<Diagnostic> }
+fn refusal(file_name: Str, text: Str, found: [Diagnostic]) -> Refusal {
+  Refusal { messages: diagnostics.render(file_name, text, found) }
+}
 
 data Paragraph { line: Int, start: Size, end: Size }
 
-// Returns where each paragraph starts and ends, without the white space around it.
+// Each paragraph is a run of whole lines, less the last line break. It keeps its indent, since
+// `footnotes.find_cuts` takes the start of a paragraph for the start of a line.
 fn find_paragraphs(text: Str) -> List<Paragraph> {
   var paragraphs = List<Paragraph>(), line_number = 0, line_start = 0, is_in_paragraph = false
   for line in text.split('\n') {
@@ -55,18 +56,29 @@ fn read_prose(file_name: Str, text: Str) -> List<Record> {
     all.push(Record { source: "{file_name}:{line}", timeline })
   }
 
-  if not found.is_empty() { fail Mistakes { found } }
+  if not found.is_empty() { fail refusal(file_name, text, found) }
   all
 }
 
-fn read_json(file_name: Str, text: Str) -> List<Record> {
-  decoded = timelines.from_json(text) catch e {
-    fail Mistakes { found: [json_errors.diagnose(text, e)] }
-  }
+fn read_json(file_name: Str, text: Str) -> List<Timeline> {
+  claim if succeeds { timelines.from_json never failed }
 
-  var all = List<Record>()
-  for timeline in take decoded { all.push(Record { source: file_name, timeline }) }
-  all
+  timelines.from_json(text) catch e {
+    fail refusal(file_name, text, [json_errors.diagnose(text, e)])
+  }
+}
+
+// What a file can be read as: prose gives Records, and JSON gives Timelines.
+pub trait Item {
+  read_all(file_name: Str, text: Str) -> List<Self> fails Refusal
+}
+
+pub Record is Item {
+  fn read_all(file_name: Str, text: Str) -> List<Record> { read_prose(file_name, text) }
+}
+
+pub Timeline is Item {
+  fn read_all(file_name: Str, text: Str) -> List<Timeline> { read_json(file_name, text) }
 }
 
 fn valid_utf8_size(bytes: [u8]) -> Size {
@@ -75,21 +87,16 @@ fn valid_utf8_size(bytes: [u8]) -> Size {
   at
 }
 
-pub fn read(format: Format, file_name: Str, file: [u8]) -> List<Record> {
+pub fn read<T: Item>(file_name: Str, file: [u8]) -> List<T> {
   claim if succeeds { read_prose never failed and read_json never failed }
 
   bytes = file.strip_prefix("\u{feff}") else file
   text = bytes.utf8() else {
     found = [Diagnostic { at: valid_utf8_size(bytes), message: "this isn't UTF-8 text" }]
-    fail Refusal { messages: diagnostics.render(file_name, bytes.utf8_lossy(), found) }
+    fail refusal(file_name, bytes.utf8_lossy(), found)
   }
 
-  match format {
-    :prose => read_prose(file_name, text)
-    :json => read_json(file_name, text)
-  } catch mistakes {
-    fail Refusal { messages: diagnostics.render(file_name, text, mistakes.found) }
-  }
+  T.read_all(file_name, text)
 }
 
 // Moves the timelines out, since a copy of them would take as much memory again.

@@ -1,12 +1,12 @@
 import ./prose_model
 
 fn names_in(prose: Str) -> List<List<Text>> {
-  read(:prose, "f", prose).map(record => record.timeline.owners.map(owner => "{owner.name}"))
+  read<Record>("f", prose).map(record => record.timeline.owners.map(owner => "{owner.name}"))
 }
 
 // Returns the first line of each message.
-fn complaints(format: Format, file: [u8]) -> List<Text> {
-  _ = read(format, "f", file) catch e { return e.messages.map(text => "{text.cut('\n').0}") }
+fn complaints<T: Item>(file: [u8]) -> List<Text> {
+  _ = read<T>("f", file) catch e { return e.messages.map(text => "{text.cut('\n').0}") }
   []
 }
 
@@ -17,7 +17,7 @@ test "blank lines separate records, and other line breaks are spaces" {
 }
 
 test "each paragraph's mistake is reported, and a note can't run into the next one" {
-  expect complaints(:prose, "Ann;\nZoë (a.\n\nBob.\n\nb) Cy.\n\nDee\n") == [
+  expect complaints<Record>("Ann;\nZoë (a.\n\nBob.\n\nb) Cy.\n\nDee\n") == [
     "f:2:5: this parenthesis is never closed",
     "f:6:2: this character is only allowed inside straight quotes or a note",
     "f:8:4: a paragraph has to end with a period",
@@ -25,15 +25,16 @@ test "each paragraph's mistake is reported, and a note can't run into the next o
 }
 
 test "bytes that aren't UTF-8 are pointed to" {
-  expect complaints(each(Format.all), concat(["é\nZo", [0xeb], "."]))
-    == ["f:2:3: this isn't UTF-8 text"]
+  file = concat(["é\nZo", [0xeb], "."])
+  expect complaints<Record>(file) == ["f:2:3: this isn't UTF-8 text"]
+  expect complaints<Timeline>(file) == complaints<Record>(file)
 }
 
 test "a mistake in JSON is pointed to" {
-  expect complaints(:json, `[{"owners": [` + "\n" + `  {"name": "", "then": "end"}]}]`) == [
+  expect complaints<Timeline>(`[{"owners": [` + "\n" + `  {"name": "", "then": "end"}]}]`) == [
     `f:2:12: "[0].owners[0].name": must be one line that isn't empty, with only single spaces between its words`,
   ]
-  expect complaints(:json, "[\n é")[0].starts_with("f:2:2: ")
+  expect complaints<Timeline>("[\n é")[0].starts_with("f:2:2: ")
 }
 
 test "an extra field in any object of a timeline is never blamed on a good one" {
@@ -49,7 +50,7 @@ test "an extra field in any object of a timeline is never blamed on a good one" 
   date = `{"when": { ` + when + `},"circa":true}`
   owner = `{"name":"Bob","acquired":` + date + `,"released":` + date + `,"then":"end"}`
   file = `[{"owners":[{"name":"Ann","then":"end"}]},{"owners":[` + owner + "]}]"
-  expect complaints(:json, file).is_empty()
+  expect complaints<Timeline>(file).is_empty()
 
   var openings = List<Size>()
   for at, byte in file.bytes {
@@ -57,7 +58,7 @@ test "an extra field in any object of a timeline is never blamed on a good one" 
     if byte != '}' { continue }
 
     opening = openings.pop() else panic("the braces are in pairs")
-    message = complaints(:json, "{file[..at]},{extra}{file[at..]}")[0]
+    message = complaints<Timeline>("{file[..at]},{extra}{file[at..]}")[0]
     spot = (message.split(':').get(2)?.to_int() else panic("there's a column")) - 1
     is_when = file[..opening].ends_with(`"when": `)
     expect message.ends_with(`.when": takes exactly one field`) == is_when
@@ -73,12 +74,12 @@ test "a wrong field in when keeps its own reason, even with an extra one after i
     (`"{\"year":1901`, "its name must be"),
   )
   file = `[{"owners":[{"name":"Ann","acquired":{"when":{` + field + `,"x":1}},"then":"end"}]}]`
-  expect complaints(:json, file)[0].contains(reason)
+  expect complaints<Timeline>(file)[0].contains(reason)
 }
 
 test "a carriage return without a line feed is refused, even at the end of the file" {
-  expect complaints(:prose, "Ann.\r") == ["f:1:5: a control character isn't allowed"]
-  expect complaints(:prose, "Ann.\n\n\r") == ["f:3:1: a control character isn't allowed"]
+  expect complaints<Record>("Ann.\r") == ["f:1:5: a control character isn't allowed"]
+  expect complaints<Record>("Ann.\n\n\r") == ["f:3:1: a control character isn't allowed"]
 }
 
 // `mistake` is the column of the mistake in a line that has one.
@@ -119,9 +120,9 @@ test "no record is lost or joined to another, and no mistake is misplaced" (
 
   file = (if has_mark { "\u{feff}" } else { "" })
     + lines.map(line => line.text).join(if has_crlf { "\r\n" } else { "\n" })
-  expect complaints(:prose, file).map(message => "{message.cut(' ').0}") == spots
+  expect complaints<Record>(file).map(message => "{message.cut(' ').0}") == spots
   if spots.is_empty() {
-    records = read(:prose, "f", file)
+    records = read<Record>("f", file)
     expect records.map(record => record.source) == sources
     expect timelines_of(records)
       == paragraphs.map(paragraph => Timeline { owners: prose_model.owners_in(paragraph) })

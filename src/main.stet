@@ -4,8 +4,8 @@ import io
 import ./custody { YearSpan }
 import ./custody_rows
 import ./dates { Year }
-import ./documents { Format, Record, Refusal }
-import ./timelines
+import ./documents { Record, Refusal }
+import ./timelines { Timeline }
 import ./writer
 
 // Turns prose histories of an artwork's ownership into timelines, and back. In the prose, a
@@ -48,19 +48,19 @@ const exit_output_lost: u8 = 3
 const stdin_name = "<stdin>"
 
 // Goes through every file even after a mistake, so that one run reports them all.
-fn read_records(format: Format, files: [cli.FileOrDash]) -> List<Record> {
+fn read_files<T: documents.Item + Owned>(files: [cli.FileOrDash]) -> List<T> {
   claim if succeeds { documents.read never failed }
 
-  if files.is_empty() { return documents.read(format, stdin_name, io.read_stdin()) }
+  if files.is_empty() { return documents.read<T>(stdin_name, io.read_stdin()) }
 
-  var all = List<Record>(), messages = List<Text>()
+  var all = List<T>(), messages = List<Text>()
   for file in files {
     // A refusal always leaves a message behind, so none is forgotten.
     invariant if messages.is_empty() { documents.read never failed }
 
     name = if file.path() is none { stdin_name } else { file.text() }
     bytes = io.reader_or_stdin(file.path()).read_all()
-    all.append(documents.read(format, name, bytes) catch refusal {
+    all.append(documents.read<T>(name, bytes) catch refusal {
       messages.extend(refusal.messages)
       continue
     })
@@ -75,13 +75,13 @@ fn convert(command: Command) -> Text {
   claim if succeeds { documents.read never failed }
 
   match command {
-    :parse(files) => timelines.to_json(documents.timelines_of(read_records(:prose, files)))
-    :write(files) => read_records(:json, files)
-      .map(record => writer.write_paragraph(record.timeline) + "\n")
+    :parse(files) => timelines.to_json(documents.timelines_of(read_files<Record>(files)))
+    :write(files) => read_files<Timeline>(files)
+      .map(timeline => writer.write_paragraph(timeline) + "\n")
       .join("\n")
     :custody(screening) => {
       span = YearSpan { from: screening.from.year, to: screening.to.year }
-      custody_rows.table_of(read_records(:prose, screening.files), span)
+      custody_rows.table_of(read_files<Record>(screening.files), span)
     }
   }
 }

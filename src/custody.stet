@@ -1,42 +1,19 @@
 // Finds when a work changed hands, or is unaccounted for.
 import ./dates { Date, Year }
-import ./footnotes
+import ./doubts { is_in_doubt }
 import ./timelines { Owner, Then, Timeline }
-import ./wording { Phrase }
+import ./years { Years, earlier, is_later, later }
 
 part custody_proofs
 
 // The years to screen, both included.
 pub data YearSpan { from: Year, to: Year } where from <= to
 
-// The years within which something happened, both included. Either may be unknown.
-pub data Years { earliest: Int? = none, latest: Int? = none }
-
 // Each name is also the word that's printed.
 pub type Kind = start | transfer | gap | doubt | end | clear | conflict
 
 // `owner` and `next` are positions in the timeline.
 pub data Finding { kind: Kind, years: Years = Years {}, owner: Size? = none, next: Size? = none }
-
-const doubt_words: List<Text> = ["?", "possibly", "probably"]
-
-fn is_in_doubt(owner: Owner) -> Bool {
-  name = owner.name.lower_ascii()
-  doubt_words.any(word => name.contains(word))
-    or has_doubt_note(owner.name_notes)
-    or has_doubt_note(owner.place_notes)
-    or has_doubt_note(owner.notes)
-}
-
-fn has_doubt_note(notes: [Phrase]) -> Bool {
-  // Most notes have no brackets, and needn't be copied.
-  notes.any(note => {
-    is_doubt_word(note)
-      or (note.has('[') and is_doubt_word(footnotes.note_without_marks(note).trim()))
-  })
-}
-
-fn is_doubt_word(text: [u8]) -> Bool { doubt_words.any(word => text.equals_no_case_ascii(word)) }
 
 // All that matters here about an owner. It's worked out once, since a name can be very long.
 data Tenure {
@@ -75,14 +52,6 @@ fn tenure_of(owner: Owner) -> Tenure {
   }
 }
 
-fn later(a: Int?, b: Int?) -> Int? { max(a else return b, b else return a) }
-fn earlier(a: Int?, b: Int?) -> Int? { min(a else return b, b else return a) }
-
-// Returns the years of a moment that's within both.
-fn Years.overlap(self, other: Years) -> Years {
-  Years { earliest: later(@earliest, other.earliest), latest: earlier(@latest, other.latest) }
-}
-
 // The owner parted with the work no earlier than this, and acquired it no later than `latest`.
 fn Tenure.earliest(self) -> Int? { later(@acquired.earliest, @released.earliest) }
 fn Tenure.latest(self) -> Int? { earlier(@acquired.latest, @released.latest) }
@@ -111,8 +80,6 @@ fn boundaries_of(tenures: [Tenure]) -> List<Years> {
 
   boundaries
 }
-
-fn is_later(a: Int?, b: Int?) -> Bool { a is some(first) and b is some(second) and first > second }
 
 // Whether the owner at `next` has a date that can't be put in order with one of the owner at `at`.
 fn are_at_odds(tenures: [Tenure], at: Size, next: Size) -> Bool {
@@ -144,44 +111,27 @@ fn find_conflict(tenures: [Tenure], boundaries: [Years]) -> Finding? {
   none
 }
 
-// Returns these years, stretched just enough to reach a date that lies wholly outside them. Only an
-// approximate or doubted date can, since for a firm one that would be a conflict.
-fn Years.stretched_to(self, date: Years) -> Years {
-  // No year is lost, and what's unknown stays unknown.
-  claim every year: Int {
-    if @includes(year) { result.includes(year) }
-  }
-
-  claim (result.earliest is none) == (@earliest is none)
-  claim (result.latest is none) == (@latest is none)
-
-  Years {
-    earliest: if is_later(@earliest, date.latest) { date.latest } else { @earliest },
-    latest: if is_later(date.earliest, @latest) { date.earliest } else { @latest },
-  }
-}
-
 // Stretches to each date of the moment when the owner at `at` acquired the work.
-fn Years.stretched_to_acquiring(self, tenures: [Tenure], at: Size) -> Years {
-  years = @stretched_to(tenures[at].stated_acquired)
-  if at == 0 or tenures[at - 1].then != :direct { return years }
-  years.stretched_to(tenures[at - 1].stated_released)
+fn stretched_to_acquiring(years: Years, tenures: [Tenure], at: Size) -> Years {
+  stretched = years.stretched_to(tenures[at].stated_acquired)
+  if at == 0 or tenures[at - 1].then != :direct { return stretched }
+  stretched.stretched_to(tenures[at - 1].stated_released)
 }
 
 // Stretches to each date of the moment when the owner at `at` parted with the work.
-fn Years.stretched_to_parting(self, tenures: [Tenure], at: Size) -> Years {
-  years = @stretched_to(tenures[at].stated_released)
-  if tenures[at].then != :direct { return years }
-  years.stretched_to(tenures[at + 1].stated_acquired)
+fn stretched_to_parting(years: Years, tenures: [Tenure], at: Size) -> Years {
+  stretched = years.stretched_to(tenures[at].stated_released)
+  if tenures[at].then != :direct { return stretched }
+  stretched.stretched_to(tenures[at + 1].stated_acquired)
 }
 
 fn start_finding(tenures: [Tenure], boundaries: [Years]) -> Finding {
-  Finding { kind: :start, years: boundaries[0].stretched_to_acquiring(tenures, 0), next: 0 }
+  Finding { kind: :start, years: stretched_to_acquiring(boundaries[0], tenures, 0), next: 0 }
 }
 
 fn doubt_finding(tenures: [Tenure], boundaries: [Years], at: Size) -> Finding {
   held = Years { earliest: boundaries[at].earliest, latest: boundaries[at + 1].latest }
-  years = held.stretched_to_acquiring(tenures, at).stretched_to_parting(tenures, at)
+  years = stretched_to_parting(stretched_to_acquiring(held, tenures, at), tenures, at)
   Finding { kind: :doubt, years, owner: at }
 }
 
@@ -192,15 +142,15 @@ fn finding_after(tenures: [Tenure], boundaries: [Years], at: Size) -> Finding? {
   match tenure.then {
     :direct => {
       moment = boundary.overlap(tenure.released).overlap(tenures[at + 1].acquired)
-      years = moment.stretched_to_parting(tenures, at)
+      years = stretched_to_parting(moment, tenures, at)
       Finding { kind: :transfer, years, owner: at, next: at + 1 }
     }
     :possible_gap => {
-      years = boundary.stretched_to_parting(tenures, at).stretched_to_acquiring(tenures, at + 1)
+      years = stretched_to_acquiring(stretched_to_parting(boundary, tenures, at), tenures, at + 1)
       Finding { kind: :gap, years, owner: at, next: at + 1 }
     }
     :end if tenure.has_parting_date => {
-      Finding { kind: :end, years: boundary.stretched_to_parting(tenures, at), owner: at }
+      Finding { kind: :end, years: stretched_to_parting(boundary, tenures, at), owner: at }
     }
     :end => none
   }

@@ -1,9 +1,10 @@
 // A slow, plain reading of the rules for `custody`. It shares only its types with the program, and
 // has to stay that way, or one slip would change both.
 import unicode
-import ./custody { Finding, Kind, Years }
+import ./custody { Finding, Kind }
 import ./dates { Date }
 import ./timelines { Owner }
+import ./years { Years }
 
 // A note "once its marks and then the spaces at its ends are set aside".
 fn gist_of(note: Str) -> Text {

@@ -64,10 +64,6 @@ pub proof fn widening_loses_nothing(timeline: Timeline, narrow: YearSpan, wide: 
   }
 }
 
-spec fn Years.includes(self, year: Int) -> Bool {
-  (@earliest else year) <= year <= (@latest else year)
-}
-
 // The same as `is_reading`, for what the code keeps of each owner.
 spec fn fits(tenures: [Tenure], stays: [Stay]) -> Bool {
   stays.size == tenures.size and every at, tenure in tenures {
@@ -228,11 +224,14 @@ spec fn is_conflict(tenures: [Tenure], finding: Finding) -> Bool {
 }
 
 // The 1st century begins in the year 0, and no date gives an earlier one.
-spec fn Years.is_possible(self) -> Bool { 0 <= (@earliest else 0) and @includes(@earliest else 0) }
+spec fn are_possible(years: Years) -> Bool {
+  first = years.earliest else 0
+  0 <= first and years.includes(first)
+}
 
 spec fn is_possible(tenure: Tenure) -> Bool {
-  tenure.acquired.is_possible()
-    and tenure.released.is_possible()
+  are_possible(tenure.acquired)
+    and are_possible(tenure.released)
     and not is_later(tenure.acquired.earliest, tenure.released.latest)
 }
 
@@ -322,12 +321,14 @@ proof fn first_to_outlast_holds(
   }
 }
 
-spec fn Years.is_inside(self, span: YearSpan) -> Bool {
-  @earliest is some(first) and @latest is some(last) and span.from <= first <= last <= span.to
+spec fn are_inside(years: Years, span: YearSpan) -> Bool {
+  years.earliest is some(first)
+    and years.latest is some(last)
+    and span.from <= first <= last <= span.to
 }
 
 proof fn stated_years_are_inside(date: Date?, span: YearSpan) {
-  claim if falls_within(date, span) { stated_years_of(date).is_inside(span) }
+  claim if falls_within(date, span) { are_inside(stated_years_of(date), span) }
 
   if date is some(known) { dates.span_has_its_ends(known.when) }
 }

@@ -68,17 +68,13 @@ pub proof fn widening_loses_nothing(timeline: Timeline, narrow: YearSpan, wide: 
 spec fn fits(tenures: [Tenure], stays: [Stay]) -> Bool {
   stays.size == tenures.size and every at, tenure in tenures {
     is_in_order(tenure.then, stays, at)
-      and tenure.acquired.includes(stays[at].got)
-      and tenure.released.includes(stays[at].lost)
+      and tenure.acquired.firm().includes(stays[at].got)
+      and tenure.released.firm().includes(stays[at].lost)
   }
 }
 
-spec fn are_tenures(owners: [Owner], tenures: [Tenure]) -> Bool {
-  tenures.size == owners.size and every at, owner in owners { tenures[at] == tenure_of(owner) }
-}
-
 proof fn years_agree(date: Date?, year: Int) {
-  claim allows(date, year) == years_of(date).includes(year)
+  claim allows(date, year) == dating_of(date, false).firm().includes(year)
 
   if date is some(known) { dates.years_are_exact(known, year) }
 }
@@ -89,9 +85,10 @@ proof fn readings_agree(owners: [Owner], tenures: [Tenure], stays: [Stay]) {
 
   if stays.size == owners.size {
     prove every at, owner in owners {
-      allows(owner.acquired, stays[at].got) == years_of(owner.acquired).includes(stays[at].got)
+      allows(owner.acquired, stays[at].got)
+          == dating_of(owner.acquired, false).firm().includes(stays[at].got)
         and allows(owner.released, stays[at].lost)
-          == years_of(owner.released).includes(stays[at].lost)
+          == dating_of(owner.released, false).firm().includes(stays[at].lost)
     } by {
       // Each of an owner's two dates allows just the years that the code takes from it.
       years_agree(owner.acquired, stays[at].got)
@@ -100,70 +97,45 @@ proof fn readings_agree(owners: [Owner], tenures: [Tenure], stays: [Stay]) {
   }
 }
 
-spec fn carries_earliest(tenures: [Tenure], boundaries: [Years], at: Int) -> Bool {
-  boundaries[at + 1].earliest == later(boundaries[at].earliest, tenures[at].earliest())
+proof fn earliest_holds(tenures: [Tenure], stays: [Stay], at: Int) {
+  require have_windows(tenures), fits(tenures, stays), 0 <= at < tenures.size
+  claim if tenures[at].window.earliest is some(year) { year <= stays[at].got }
+  claim if tenures[at].years_after().earliest is some(year) { year <= stays[at].lost }
+
+  if at > 0 { earliest_holds(tenures, stays, at - 1) }
 }
 
-spec fn carries_latest(tenures: [Tenure], boundaries: [Years], at: Int) -> Bool {
-  boundaries[at].latest == earlier(tenures[at].latest(), boundaries[at + 1].latest)
-}
-
-spec fn are_boundaries(tenures: [Tenure], boundaries: [Years]) -> Bool {
-  boundaries.size == tenures.size + 1
-    and boundaries[0].earliest is none
-    and boundaries[tenures.size].latest is none
-    and every at in 0..tenures.size {
-      carries_earliest(tenures, boundaries, at) and carries_latest(tenures, boundaries, at)
-    }
-}
-
-proof fn earliest_holds(tenures: [Tenure], boundaries: [Years], stays: [Stay], at: Int) {
-  require are_boundaries(tenures, boundaries), fits(tenures, stays), 0 <= at < tenures.size
-  claim if boundaries[at].earliest is some(year) { year <= stays[at].got }
-  claim if boundaries[at + 1].earliest is some(year) { year <= stays[at].lost }
-
-  if at > 0 { earliest_holds(tenures, boundaries, stays, at - 1) }
-}
-
-proof fn latest_holds(tenures: [Tenure], boundaries: [Years], stays: [Stay], at: Int) {
-  require are_boundaries(tenures, boundaries), fits(tenures, stays), 0 <= at < tenures.size
+proof fn latest_holds(tenures: [Tenure], stays: [Stay], at: Int) {
+  require have_windows(tenures), fits(tenures, stays), 0 <= at < tenures.size
   decreases tenures.size - at
-  claim if boundaries[at].latest is some(year) { stays[at].got <= year }
-  claim if boundaries[at + 1].latest is some(year) { stays[at].lost <= year }
+  claim if tenures[at].years_before().latest is some(year) { stays[at].got <= year }
+  claim if tenures[at].window.latest is some(year) { stays[at].lost <= year }
 
-  if at + 1 < tenures.size { latest_holds(tenures, boundaries, stays, at + 1) }
+  if at + 1 < tenures.size { latest_holds(tenures, stays, at + 1) }
 }
 
-proof fn earliest_has_source(tenures: [Tenure], boundaries: [Years], next: Int) {
-  require are_boundaries(tenures, boundaries), 0 <= next <= tenures.size
-  claim boundaries[next].earliest is none
-    or any at in 0..next { tenures[at].earliest() == boundaries[next].earliest }
+proof fn earliest_has_source(tenures: [Tenure], next: Int) {
+  require have_windows(tenures), 0 <= next < tenures.size
+  claim tenures[next].window.earliest is none or any at in 0..next {
+    tenures[at].earliest_parting() == tenures[next].window.earliest
+  }
 
-  if next > 0 { earliest_has_source(tenures, boundaries, next - 1) }
+  if next > 0 { earliest_has_source(tenures, next - 1) }
 }
 
 // Whether the owner at `next` is at odds with no earlier one.
-spec fn follows_on(tenures: [Tenure], boundaries: [Years], next: Int) -> Bool {
-  not is_later(boundaries[next].earliest, tenures[next].latest())
+spec fn follows_on(tenures: [Tenure], next: Int) -> Bool {
+  not is_later(tenures[next].window.earliest, tenures[next].latest_acquiring())
     and not are_at_odds(tenures, next - 1, next)
 }
 
-spec fn has_findings_of(
-  findings: [Finding],
-  tenures: [Tenure],
-  boundaries: [Years],
-  at: Int,
-) -> Bool {
-  (not tenures[at].is_in_doubt or findings.has(doubt_finding(tenures, boundaries, at)))
-    and if finding_after(tenures, boundaries, at) is some(finding) {
-      findings.has(finding)
-    } else {
-      true
-    }
+spec fn has_findings_of(findings: [Finding], tenures: [Tenure], at: Int) -> Bool {
+  (not tenures[at].is_in_doubt or findings.has(doubt_finding(tenures, at)))
+    and if finding_after(tenures, at) is some(finding) { findings.has(finding) } else { true }
 }
 
-spec fn outlasts(tenures: [Tenure], boundaries: [Years], at: Int, span: YearSpan) -> Bool {
-  finding_after(tenures, boundaries, at) is some(finding) and finding.is_after(span)
+spec fn outlasts(tenures: [Tenure], at: Int, span: YearSpan) -> Bool {
+  finding_after(tenures, at) is some(finding) and finding.is_after(span)
 }
 
 proof fn stays_are_in_order(tenures: [Tenure], stays: [Stay], at: Int, next: Int) {
@@ -189,30 +161,29 @@ proof fn odds_leave_no_reading(
   }
 }
 
-proof fn boundaries_hold(owners: [Owner], tenures: [Tenure], boundaries: [Years], stays: [Stay]) {
-  require are_tenures(owners, tenures),
-    are_boundaries(tenures, boundaries),
-    is_reading(owners, stays)
-  claim are_within(tenures, boundaries, stays)
+proof fn windows_hold(owners: [Owner], tenures: [Tenure], stays: [Stay]) {
+  require are_tenures(owners, tenures), have_windows(tenures), is_reading(owners, stays)
+  claim are_within(tenures, stays)
 
   readings_agree(owners, tenures, stays)
-  prove every at in 0..tenures.size { is_within(boundaries, stays, at) } by {
-    earliest_holds(tenures, boundaries, stays, at)
-    latest_holds(tenures, boundaries, stays, at)
+  prove every at in 0..tenures.size { is_within(tenures, stays, at) } by {
+    earliest_holds(tenures, stays, at)
+    latest_holds(tenures, stays, at)
   }
 }
 
-spec fn is_within(boundaries: [Years], stays: [Stay], at: Int) -> Bool {
-  boundaries[at].includes(stays[at].got) and boundaries[at + 1].includes(stays[at].lost)
+spec fn is_within(tenures: [Tenure], stays: [Stay], at: Int) -> Bool {
+  tenures[at].years_before().includes(stays[at].got)
+    and tenures[at].years_after().includes(stays[at].lost)
 }
 
-spec fn are_within(tenures: [Tenure], boundaries: [Years], stays: [Stay]) -> Bool {
-  fits(tenures, stays) and every at in 0..tenures.size { is_within(boundaries, stays, at) }
+spec fn are_within(tenures: [Tenure], stays: [Stay]) -> Bool {
+  fits(tenures, stays) and every at in 0..tenures.size { is_within(tenures, stays, at) }
 }
 
-spec fn has_all_findings(findings: [Finding], tenures: [Tenure], boundaries: [Years]) -> Bool {
-  (tenures[0].is_artist or findings.has(start_finding(tenures, boundaries)))
-    and every at in 0..tenures.size { has_findings_of(findings, tenures, boundaries, at) }
+spec fn has_all_findings(findings: [Finding], tenures: [Tenure]) -> Bool {
+  (tenures[0].is_artist or findings.has(start_finding(tenures)))
+    and every at in 0..tenures.size { has_findings_of(findings, tenures, at) }
 }
 
 spec fn is_conflict(tenures: [Tenure], finding: Finding) -> Bool {
@@ -230,40 +201,40 @@ spec fn are_possible(years: Years) -> Bool {
 }
 
 spec fn is_possible(tenure: Tenure) -> Bool {
-  are_possible(tenure.acquired)
-    and are_possible(tenure.released)
-    and not is_later(tenure.acquired.earliest, tenure.released.latest)
+  are_possible(tenure.acquired.firm())
+    and are_possible(tenure.released.firm())
+    and not is_later(tenure.acquired.firm().earliest, tenure.released.firm().latest)
 }
 
 // Without a conflict, one reading is that everything happened as early as it could.
-spec fn earliest_stay(tenures: [Tenure], boundaries: [Years], at: Int) -> Stay {
+spec fn earliest_stay(tenures: [Tenure], at: Int) -> Stay {
   tenure = tenures[at]
-  passed_on = if tenure.then == :direct { tenures[at + 1].acquired.earliest } else { none }
+  passed_on = if tenure.then == :direct { tenures[at + 1].acquired.firm().earliest } else { none }
   Stay {
-    got: max(boundaries[at].earliest else 0, tenure.acquired.earliest else 0),
-    lost: max(boundaries[at + 1].earliest else 0, passed_on else 0),
+    got: max(tenures[at].window.earliest else 0, tenure.acquired.firm().earliest else 0),
+    lost: max(tenures[at].years_after().earliest else 0, passed_on else 0),
   }
 }
 
-proof fn earliest_stays_fit(tenures: [Tenure], boundaries: [Years], stays: [Stay]) {
-  require are_boundaries(tenures, boundaries), stays.size == tenures.size
+proof fn earliest_stays_fit(tenures: [Tenure], stays: [Stay]) {
+  require have_windows(tenures), stays.size == tenures.size
   require every at, tenure in tenures {
     is_possible(tenure) and (tenure.then == :end) == (at == tenures.size - 1)
   }
 
-  require every next in 1..tenures.size { follows_on(tenures, boundaries, next) }
-  require every at in 0..tenures.size { stays[at] == earliest_stay(tenures, boundaries, at) }
+  require every next in 1..tenures.size { follows_on(tenures, next) }
+  require every at in 0..tenures.size { stays[at] == earliest_stay(tenures, at) }
   claim fits(tenures, stays)
 }
 
-proof fn a_reading_exists(owners: [Owner], tenures: [Tenure], boundaries: [Years]) {
-  require are_tenures(owners, tenures), are_boundaries(tenures, boundaries)
+proof fn a_reading_exists(owners: [Owner], tenures: [Tenure]) {
+  require are_tenures(owners, tenures), have_windows(tenures)
   require every at, owner in owners { (owner.then == :end) == (at == owners.size - 1) }
-  require every next in 1..tenures.size { follows_on(tenures, boundaries, next) }
+  require every next in 1..tenures.size { follows_on(tenures, next) }
   claim any stays: [Stay] { is_reading(owners, stays) }
 
-  stays = range_list(0, tenures.size).map(at => earliest_stay(tenures, boundaries, at))
-  earliest_stays_fit(tenures, boundaries, stays)
+  stays = range_list(0, tenures.size).map(at => earliest_stay(tenures, at))
+  earliest_stays_fit(tenures, stays)
   readings_agree(owners, tenures, stays)
 }
 
@@ -273,15 +244,14 @@ spec fn misses(finding: Finding?, span: YearSpan) -> Bool {
 
 proof fn change_is_reported(
   tenures: [Tenure],
-  boundaries: [Years],
   stays: [Stay],
   span: YearSpan,
   findings: [Finding],
   at: Size,
 ) {
-  require at + 1 < tenures.size, boundaries.size == tenures.size + 1
-  require are_within(tenures, boundaries, stays), changes_hands_in(stays, at, span)
-  require if finding_after(tenures, boundaries, at) is some(finding) {
+  require at + 1 < tenures.size, have_windows(tenures)
+  require are_within(tenures, stays), changes_hands_in(stays, at, span)
+  require if finding_after(tenures, at) is some(finding) {
     misses(finding, span) or findings.has(finding)
   }
 
@@ -289,35 +259,26 @@ proof fn change_is_reported(
 }
 
 // Whether no finding touches the span, which is when a record is `clear`.
-spec fn all_miss(tenures: [Tenure], boundaries: [Years], span: YearSpan) -> Bool {
-  (tenures[0].is_artist or misses(start_finding(tenures, boundaries), span))
-    and every at, tenure in tenures {
-      (not tenure.is_in_doubt or misses(doubt_finding(tenures, boundaries, at), span))
-        and misses(finding_after(tenures, boundaries, at), span)
-    }
+spec fn all_miss(tenures: [Tenure], span: YearSpan) -> Bool {
+  (tenures[0].is_artist or misses(start_finding(tenures), span)) and every at, tenure in tenures {
+    (not tenure.is_in_doubt or misses(doubt_finding(tenures, at), span))
+      and misses(finding_after(tenures, at), span)
+  }
 }
 
-proof fn first_to_outlast_holds(
-  tenures: [Tenure],
-  boundaries: [Years],
-  stays: [Stay],
-  span: YearSpan,
-  at: Size,
-) {
-  require at < tenures.size, boundaries.size == tenures.size + 1
-  require are_within(tenures, boundaries, stays), all_miss(tenures, boundaries, span)
-  require boundaries[0].earliest is none, boundaries[tenures.size].latest is none
-  require at == tenures.size - 1 or outlasts(tenures, boundaries, at, span)
-  require at == 0 or not outlasts(tenures, boundaries, at - 1, span)
+proof fn first_to_outlast_holds(tenures: [Tenure], stays: [Stay], span: YearSpan, at: Size) {
+  require at < tenures.size, have_windows(tenures)
+  require are_within(tenures, stays), all_miss(tenures, span)
+  require at == tenures.size - 1 or outlasts(tenures, at, span)
+  require at == 0 or not outlasts(tenures, at - 1, span)
   claim not tenures[at].is_in_doubt
   claim (at == 0 and tenures[at].is_artist) or stays[at].got < span.from
   claim (at == tenures.size - 1 and not tenures[at].has_parting_date) or stays[at].lost > span.to
 
-  prove is_within(boundaries, stays, at) and misses(finding_after(tenures, boundaries, at), span)
+  prove is_within(tenures, stays, at) and misses(finding_after(tenures, at), span)
 
   if at > 0 {
-    prove is_within(boundaries, stays, at - 1)
-      and misses(finding_after(tenures, boundaries, at - 1), span)
+    prove is_within(tenures, stays, at - 1) and misses(finding_after(tenures, at - 1), span)
   }
 }
 
@@ -328,28 +289,20 @@ spec fn are_inside(years: Years, span: YearSpan) -> Bool {
 }
 
 proof fn stated_years_are_inside(date: Date?, span: YearSpan) {
-  claim if falls_within(date, span) { are_inside(stated_years_of(date), span) }
+  claim if falls_within(date, span) { are_inside(dating_of(date, false).stated, span) }
 
   if date is some(known) { dates.span_has_its_ends(known.when) }
 }
 
-proof fn no_date_is_missed(
-  owners: [Owner],
-  tenures: [Tenure],
-  boundaries: [Years],
-  span: YearSpan,
-  at: Size,
-) {
-  require at < owners.size, are_tenures(owners, tenures), boundaries.size == tenures.size + 1
+proof fn no_date_is_missed(owners: [Owner], tenures: [Tenure], span: YearSpan, at: Size) {
+  require at < owners.size, are_tenures(owners, tenures), have_windows(tenures)
   require every index, owner in owners { (owner.then == :end) == (index == owners.size - 1) }
-  require all_miss(tenures, boundaries, span)
+  require all_miss(tenures, span)
   claim not is_dated_in(owners, at, span)
 
   // The finding on each side of the owner would have been stretched to reach such a date.
   stated_years_are_inside(owners[at].acquired, span)
   stated_years_are_inside(owners[at].released, span)
-  prove misses(finding_after(tenures, boundaries, at), span)
-  if at > 0 {
-    prove misses(finding_after(tenures, boundaries, at - 1), span)
-  }
+  prove misses(finding_after(tenures, at), span)
+  if at > 0 { prove misses(finding_after(tenures, at - 1), span) }
 }

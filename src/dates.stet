@@ -44,7 +44,7 @@ table Span.end(self) -> Point {
   :day(day)         => (day.year, day.month, day.day)
 }
 
-fn Date.is_firm(self) -> Bool { not @circa and not @uncertain }
+pub fn Date.is_firm(self) -> Bool { not @circa and not @uncertain }
 fn Date.has_earliest(self) -> Bool { @is_firm() and @bound != :before and @bound != :by }
 fn Date.has_latest(self) -> Bool { @is_firm() and @bound != :after }
 

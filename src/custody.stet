@@ -5,7 +5,7 @@ import ./tenures { Tenure, are_tenures, dating_of, have_windows, tenures_of }
 import ./timelines { Owner, Then, Timeline }
 import ./years { Years, is_later }
 
-part custody_proofs
+part custody_proofs, custody_terms
 
 // The years to screen, both included.
 pub data YearSpan { from: Year, to: Year } where from <= to
@@ -121,9 +121,17 @@ fn Finding.is_after(self, span: YearSpan) -> Bool {
   @years.earliest is some(year) and year > span.to
 }
 
-// Returns the first owner who can't have parted with the work until after the span. The last owner
-// is the only one left if there's no other.
-fn first_to_outlast(tenures: [Tenure], span: YearSpan) -> Size {
+fn findings_touching(tenures: [Tenure], span: YearSpan) -> List<Finding> {
+  claim if result.is_empty() { all_miss(tenures, span) }
+
+  all_findings(tenures)
+    .filter(finding => not finding.is_before(span) and not finding.is_after(span))
+}
+
+// Returns who had the work during a span that no finding touches. Each change of hands is then
+// wholly before the span or wholly after it, so that's the first owner who parted with the work
+// after the span. If nobody did, it's the last owner.
+fn find_holder(tenures: [Tenure], span: YearSpan) -> Size {
   proved require tenures.size > 0
   claim result < tenures.size
   claim result == tenures.size - 1 or outlasts(tenures, result, span)
@@ -150,6 +158,8 @@ pub fn screen(timeline: Timeline, span: YearSpan) -> List<Finding> {
           and holds_throughout(owners, stays, at, span)
       }
     }
+  } by {
+    holder_had_the_work(owners, tenures_of(owners), span, stays)
   }
 
   // A date in the span is never overruled, even if it's approximate or in doubt.
@@ -157,6 +167,8 @@ pub fn screen(timeline: Timeline, span: YearSpan) -> List<Finding> {
     if is_dated_in(owners, at, span) {
       every finding in result { finding.kind != :clear }
     }
+  } by {
+    no_date_is_missed(owners, tenures_of(owners), span, at)
   }
 
   // No transfer or gap is left out if the dates could be read so that it's in the span.
@@ -166,6 +178,8 @@ pub fn screen(timeline: Timeline, span: YearSpan) -> List<Finding> {
         reports_change(result, owners[at].then, at)
       }
     }
+  } by {
+    change_touches_span(owners, tenures_of(owners), span, stays, at)
   }
 
   // There's a conflict, and nothing else, just when the dates can't be read at all.
@@ -173,51 +187,22 @@ pub fn screen(timeline: Timeline, span: YearSpan) -> List<Finding> {
     result.size == 1 and every stays: [Stay] { not is_reading(owners, stays) }
   } else {
     any stays: [Stay] { is_reading(owners, stays) }
+  } by {
+    conflict_means_no_reading(owners, tenures_of(owners))
   }
 
   tenures = tenures_of(timeline.owners)
-  if find_conflict(tenures) is some(conflict) {
-    prove every stays: [Stay] { not is_reading(owners, stays) } by {
-      odds_leave_no_reading(owners, tenures, conflict, stays)
-    }
+  if find_conflict(tenures) is some(conflict) { return [conflict] }
 
-    return [conflict]
-  }
-
-  proof a_reading_exists(owners, tenures)
-  prove every stays: [Stay] {
-    if is_reading(owners, stays) { are_within(tenures, stays) }
-  } by {
-    windows_hold(owners, tenures, stays)
-  }
-
-  findings = all_findings(tenures)
-    .filter(finding => not finding.is_before(span) and not finding.is_after(span))
-  prove every stays: [Stay] {
-    every at in 0..owners.size - 1 {
-      if is_reading(owners, stays) and changes_hands_in(stays, at, span) {
-        reports_change(findings, owners[at].then, at)
-      }
-    }
-  } by {
-    change_is_reported(tenures, stays, span, findings, at)
-  }
-
+  findings = findings_touching(tenures, span)
   if not findings.is_empty() { return findings }
 
-  holder = first_to_outlast(tenures, span)
-  prove all_miss(tenures, span)
-  prove every stays: [Stay] {
-    if is_reading(owners, stays) {
-      not is_in_doubt(owners[holder]) and holds_throughout(owners, stays, holder, span)
-    }
-  } by {
-    first_to_outlast_holds(tenures, stays, span, holder)
-  }
+  [Finding { kind: :clear, owner: find_holder(tenures, span) }]
+}
 
-  prove every at in 0..owners.size { not is_dated_in(owners, at, span) } by {
-    no_date_is_missed(owners, tenures, span, at)
+pub proof fn widening_loses_nothing(timeline: Timeline, narrow: YearSpan, wide: YearSpan) {
+  require wide.from <= narrow.from, narrow.to <= wide.to
+  claim every finding in screen(timeline, narrow) {
+    finding.kind == :clear or screen(timeline, wide).has(finding)
   }
-
-  [Finding { kind: :clear, owner: holder }]
 }

@@ -1,68 +1,32 @@
-// What a record's dates could mean, for the claims that `screen` is right however they're read.
+// Why the claims of `screen` hold. After what they share, each claim has a section, which ends with
+// the lemma that the claim cites.
 part of custody
 
-// The years in which an owner really got the work and lost it.
-pub spec data Stay { got: Int, lost: Int }
+// Shared: what `all_findings` returns, and what it means for none of that to touch the span.
 
-spec fn allows(date: Date?, year: Int) -> Bool {
-  if date is some(known) { known.allows(year) } else { true }
+spec fn has_findings_of(findings: [Finding], tenures: [Tenure], at: Int) -> Bool {
+  (not tenures[at].is_in_doubt or findings.has(doubt_finding(tenures, at)))
+    and if finding_after(tenures, at) is some(finding) { findings.has(finding) } else { true }
 }
 
-spec fn is_in_order(then: Then, stays: [Stay], at: Int) -> Bool {
-  stays[at].got <= stays[at].lost and match then {
-    :direct => at + 1 < stays.size and stays[at].lost == stays[at + 1].got
-    :possible_gap => at + 1 < stays.size and stays[at].lost <= stays[at + 1].got
-    :end => at + 1 == stays.size
+spec fn has_all_findings(findings: [Finding], tenures: [Tenure]) -> Bool {
+  (tenures[0].is_artist or findings.has(start_finding(tenures)))
+    and every at in 0..tenures.size { has_findings_of(findings, tenures, at) }
+}
+
+spec fn misses(finding: Finding?, span: YearSpan) -> Bool {
+  if finding is some(found) { found.is_before(span) or found.is_after(span) } else { true }
+}
+
+// Whether no finding touches the span, which is when a record is `clear`.
+spec fn all_miss(tenures: [Tenure], span: YearSpan) -> Bool {
+  (tenures[0].is_artist or misses(start_finding(tenures), span)) and every at, tenure in tenures {
+    (not tenure.is_in_doubt or misses(doubt_finding(tenures, at), span))
+      and misses(finding_after(tenures, at), span)
   }
 }
 
-// Whether `stays` is one way to read the record: a choice of years that puts its dates in order.
-pub spec fn is_reading(owners: [Owner], stays: [Stay]) -> Bool {
-  stays.size == owners.size and every at, owner in owners {
-    is_in_order(owner.then, stays, at)
-      and (is_in_doubt(owner)
-        or (allows(owner.acquired, stays[at].got) and allows(owner.released, stays[at].lost)))
-  }
-}
-
-// Whether the owner at `at` got the work before the span, and kept it until after.
-pub spec fn holds_throughout(owners: [Owner], stays: [Stay], at: Int, span: YearSpan) -> Bool {
-  always_had_it = at == 0 and owners[at].name.equals_no_case_ascii("the artist")
-  still_has_it = at == owners.size - 1 and owners[at].released is none
-  (always_had_it or stays[at].got < span.from) and (still_has_it or stays[at].lost > span.to)
-}
-
-// Whether the owner at `at` passed the work on, or it went unaccounted for, in a year of the span.
-pub spec fn changes_hands_in(stays: [Stay], at: Int, span: YearSpan) -> Bool {
-  stays[at].lost <= span.to and stays[at + 1].got >= span.from
-}
-
-pub spec fn reports_change(findings: [Finding], then: Then, at: Int) -> Bool {
-  any finding in findings {
-    finding.kind == (if then == :direct { :transfer } else { :gap })
-      and finding.owner == at
-      and finding.next == at + 1
-  }
-}
-
-spec fn falls_within(date: Date?, span: YearSpan) -> Bool {
-  date is some(known) and known.falls_within(span.from, span.to)
-}
-
-// Whether the record says, however doubtfully, that the owner at `at` got or lost the work in the
-// span. The artist didn't get it from anyone.
-pub spec fn is_dated_in(owners: [Owner], at: Int, span: YearSpan) -> Bool {
-  made_it = at == 0 and owners[at].name.equals_no_case_ascii("the artist")
-  (not made_it and falls_within(owners[at].acquired, span))
-    or falls_within(owners[at].released, span)
-}
-
-pub proof fn widening_loses_nothing(timeline: Timeline, narrow: YearSpan, wide: YearSpan) {
-  require wide.from <= narrow.from, narrow.to <= wide.to
-  claim every finding in screen(timeline, narrow) {
-    finding.kind == :clear or screen(timeline, wide).has(finding)
-  }
-}
+// Shared: every reading of a record stays within the years of its tenures.
 
 // The same as `is_reading`, for what the code keeps of each owner.
 spec fn fits(tenures: [Tenure], stays: [Stay]) -> Bool {
@@ -114,13 +78,115 @@ proof fn latest_holds(tenures: [Tenure], stays: [Stay], at: Int) {
   if at + 1 < tenures.size { latest_holds(tenures, stays, at + 1) }
 }
 
-proof fn earliest_has_source(tenures: [Tenure], next: Int) {
-  require have_windows(tenures), 0 <= next < tenures.size
-  claim tenures[next].window.earliest is none or any at in 0..next {
-    tenures[at].earliest_parting() == tenures[next].window.earliest
+spec fn is_within(tenures: [Tenure], stays: [Stay], at: Int) -> Bool {
+  tenures[at].years_before().includes(stays[at].got)
+    and tenures[at].years_after().includes(stays[at].lost)
+}
+
+spec fn are_within(tenures: [Tenure], stays: [Stay]) -> Bool {
+  fits(tenures, stays) and every at in 0..tenures.size { is_within(tenures, stays, at) }
+}
+
+proof fn windows_hold(owners: [Owner], tenures: [Tenure], stays: [Stay]) {
+  require are_tenures(owners, tenures), have_windows(tenures), is_reading(owners, stays)
+  claim are_within(tenures, stays)
+
+  readings_agree(owners, tenures, stays)
+  prove every at in 0..tenures.size { is_within(tenures, stays, at) } by {
+    earliest_holds(tenures, stays, at)
+    latest_holds(tenures, stays, at)
+  }
+}
+
+// Claim 1: the owner that a clear record names had the work for the whole span.
+
+spec fn outlasts(tenures: [Tenure], at: Int, span: YearSpan) -> Bool {
+  finding_after(tenures, at) is some(finding) and finding.is_after(span)
+}
+
+proof fn first_to_outlast_holds(tenures: [Tenure], stays: [Stay], span: YearSpan, at: Size) {
+  require at < tenures.size, have_windows(tenures)
+  require are_within(tenures, stays), all_miss(tenures, span)
+  require at == tenures.size - 1 or outlasts(tenures, at, span)
+  require at == 0 or not outlasts(tenures, at - 1, span)
+  claim not tenures[at].is_in_doubt
+  claim (at == 0 and tenures[at].is_artist) or stays[at].got < span.from
+  claim (at == tenures.size - 1 and not tenures[at].has_parting_date) or stays[at].lost > span.to
+
+  prove is_within(tenures, stays, at) and misses(finding_after(tenures, at), span)
+
+  if at > 0 {
+    prove is_within(tenures, stays, at - 1) and misses(finding_after(tenures, at - 1), span)
+  }
+}
+
+proof fn holder_had_the_work(owners: [Owner], tenures: [Tenure], span: YearSpan, stays: [Stay]) {
+  require are_tenures(owners, tenures), have_windows(tenures)
+
+  spec holder = find_holder(tenures, span)
+  claim if all_miss(tenures, span) and is_reading(owners, stays) {
+    not is_in_doubt(owners[holder]) and holds_throughout(owners, stays, holder, span)
   }
 
-  if next > 0 { earliest_has_source(tenures, next - 1) }
+  if all_miss(tenures, span) and is_reading(owners, stays) {
+    windows_hold(owners, tenures, stays)
+    first_to_outlast_holds(tenures, stays, span, holder)
+  }
+}
+
+// Claim 2: a record with a date in the span is never clear.
+
+spec fn are_inside(years: Years, span: YearSpan) -> Bool {
+  years.earliest is some(first)
+    and years.latest is some(last)
+    and span.from <= first <= last <= span.to
+}
+
+proof fn stated_years_are_inside(date: Date?, span: YearSpan) {
+  claim if falls_within(date, span) { are_inside(dating_of(date, false).stated, span) }
+
+  if date is some(known) { dates.span_has_its_ends(known.when) }
+}
+
+proof fn no_date_is_missed(owners: [Owner], tenures: [Tenure], span: YearSpan, at: Size) {
+  require at < owners.size, are_tenures(owners, tenures), have_windows(tenures)
+  require every index, owner in owners { (owner.then == :end) == (index == owners.size - 1) }
+  claim if all_miss(tenures, span) { not is_dated_in(owners, at, span) }
+
+  if not all_miss(tenures, span) { return }
+
+  // The finding on each side of the owner would have been stretched to reach such a date.
+  stated_years_are_inside(owners[at].acquired, span)
+  stated_years_are_inside(owners[at].released, span)
+  prove misses(finding_after(tenures, at), span)
+  if at > 0 { prove misses(finding_after(tenures, at - 1), span) }
+}
+
+// Claim 3: no transfer or gap that could be in the span is left out.
+
+proof fn change_touches_span(
+  owners: [Owner],
+  tenures: [Tenure],
+  span: YearSpan,
+  stays: [Stay],
+  at: Size,
+) {
+  require at + 1 < owners.size, are_tenures(owners, tenures), have_windows(tenures)
+  claim if is_reading(owners, stays) and changes_hands_in(stays, at, span) {
+    not misses(finding_after(tenures, at), span)
+  }
+
+  if is_reading(owners, stays) { windows_hold(owners, tenures, stays) }
+}
+
+// Claim 4: there's a conflict just when the record has no reading.
+
+spec fn is_conflict(tenures: [Tenure], finding: Finding) -> Bool {
+  finding.kind == :conflict
+    and finding.owner is some(at)
+    and finding.next is some(next)
+    and at < next < tenures.size
+    and are_at_odds(tenures, at, next)
 }
 
 // Whether the owner at `next` is at odds with no earlier one.
@@ -129,13 +195,13 @@ spec fn follows_on(tenures: [Tenure], next: Int) -> Bool {
     and not are_at_odds(tenures, next - 1, next)
 }
 
-spec fn has_findings_of(findings: [Finding], tenures: [Tenure], at: Int) -> Bool {
-  (not tenures[at].is_in_doubt or findings.has(doubt_finding(tenures, at)))
-    and if finding_after(tenures, at) is some(finding) { findings.has(finding) } else { true }
-}
+proof fn earliest_has_source(tenures: [Tenure], next: Int) {
+  require have_windows(tenures), 0 <= next < tenures.size
+  claim tenures[next].window.earliest is none or any at in 0..next {
+    tenures[at].earliest_parting() == tenures[next].window.earliest
+  }
 
-spec fn outlasts(tenures: [Tenure], at: Int, span: YearSpan) -> Bool {
-  finding_after(tenures, at) is some(finding) and finding.is_after(span)
+  if next > 0 { earliest_has_source(tenures, next - 1) }
 }
 
 proof fn stays_are_in_order(tenures: [Tenure], stays: [Stay], at: Int, next: Int) {
@@ -159,39 +225,6 @@ proof fn odds_leave_no_reading(
   if fits(tenures, stays) and conflict.owner is some(at) and conflict.next is some(next) {
     stays_are_in_order(tenures, stays, at, next)
   }
-}
-
-proof fn windows_hold(owners: [Owner], tenures: [Tenure], stays: [Stay]) {
-  require are_tenures(owners, tenures), have_windows(tenures), is_reading(owners, stays)
-  claim are_within(tenures, stays)
-
-  readings_agree(owners, tenures, stays)
-  prove every at in 0..tenures.size { is_within(tenures, stays, at) } by {
-    earliest_holds(tenures, stays, at)
-    latest_holds(tenures, stays, at)
-  }
-}
-
-spec fn is_within(tenures: [Tenure], stays: [Stay], at: Int) -> Bool {
-  tenures[at].years_before().includes(stays[at].got)
-    and tenures[at].years_after().includes(stays[at].lost)
-}
-
-spec fn are_within(tenures: [Tenure], stays: [Stay]) -> Bool {
-  fits(tenures, stays) and every at in 0..tenures.size { is_within(tenures, stays, at) }
-}
-
-spec fn has_all_findings(findings: [Finding], tenures: [Tenure]) -> Bool {
-  (tenures[0].is_artist or findings.has(start_finding(tenures)))
-    and every at in 0..tenures.size { has_findings_of(findings, tenures, at) }
-}
-
-spec fn is_conflict(tenures: [Tenure], finding: Finding) -> Bool {
-  finding.kind == :conflict
-    and finding.owner is some(at)
-    and finding.next is some(next)
-    and at < next < tenures.size
-    and are_at_odds(tenures, at, next)
 }
 
 // The 1st century begins in the year 0, and no date gives an earlier one.
@@ -238,71 +271,20 @@ proof fn a_reading_exists(owners: [Owner], tenures: [Tenure]) {
   readings_agree(owners, tenures, stays)
 }
 
-spec fn misses(finding: Finding?, span: YearSpan) -> Bool {
-  if finding is some(found) { found.is_before(span) or found.is_after(span) } else { true }
-}
-
-proof fn change_is_reported(
-  tenures: [Tenure],
-  stays: [Stay],
-  span: YearSpan,
-  findings: [Finding],
-  at: Size,
-) {
-  require at + 1 < tenures.size, have_windows(tenures)
-  require are_within(tenures, stays), changes_hands_in(stays, at, span)
-  require if finding_after(tenures, at) is some(finding) {
-    misses(finding, span) or findings.has(finding)
+proof fn conflict_means_no_reading(owners: [Owner], tenures: [Tenure]) {
+  require are_tenures(owners, tenures), have_windows(tenures)
+  require every at, owner in owners { (owner.then == :end) == (at == owners.size - 1) }
+  claim if find_conflict(tenures) is none {
+    any stays: [Stay] { is_reading(owners, stays) }
+  } else {
+    every stays: [Stay] { not is_reading(owners, stays) }
   }
 
-  claim reports_change(findings, tenures[at].then, at)
-}
-
-// Whether no finding touches the span, which is when a record is `clear`.
-spec fn all_miss(tenures: [Tenure], span: YearSpan) -> Bool {
-  (tenures[0].is_artist or misses(start_finding(tenures), span)) and every at, tenure in tenures {
-    (not tenure.is_in_doubt or misses(doubt_finding(tenures, at), span))
-      and misses(finding_after(tenures, at), span)
+  if find_conflict(tenures) is some(conflict) {
+    prove every stays: [Stay] { not is_reading(owners, stays) } by {
+      odds_leave_no_reading(owners, tenures, conflict, stays)
+    }
+  } else {
+    a_reading_exists(owners, tenures)
   }
-}
-
-proof fn first_to_outlast_holds(tenures: [Tenure], stays: [Stay], span: YearSpan, at: Size) {
-  require at < tenures.size, have_windows(tenures)
-  require are_within(tenures, stays), all_miss(tenures, span)
-  require at == tenures.size - 1 or outlasts(tenures, at, span)
-  require at == 0 or not outlasts(tenures, at - 1, span)
-  claim not tenures[at].is_in_doubt
-  claim (at == 0 and tenures[at].is_artist) or stays[at].got < span.from
-  claim (at == tenures.size - 1 and not tenures[at].has_parting_date) or stays[at].lost > span.to
-
-  prove is_within(tenures, stays, at) and misses(finding_after(tenures, at), span)
-
-  if at > 0 {
-    prove is_within(tenures, stays, at - 1) and misses(finding_after(tenures, at - 1), span)
-  }
-}
-
-spec fn are_inside(years: Years, span: YearSpan) -> Bool {
-  years.earliest is some(first)
-    and years.latest is some(last)
-    and span.from <= first <= last <= span.to
-}
-
-proof fn stated_years_are_inside(date: Date?, span: YearSpan) {
-  claim if falls_within(date, span) { are_inside(dating_of(date, false).stated, span) }
-
-  if date is some(known) { dates.span_has_its_ends(known.when) }
-}
-
-proof fn no_date_is_missed(owners: [Owner], tenures: [Tenure], span: YearSpan, at: Size) {
-  require at < owners.size, are_tenures(owners, tenures), have_windows(tenures)
-  require every index, owner in owners { (owner.then == :end) == (index == owners.size - 1) }
-  require all_miss(tenures, span)
-  claim not is_dated_in(owners, at, span)
-
-  // The finding on each side of the owner would have been stretched to reach such a date.
-  stated_years_are_inside(owners[at].acquired, span)
-  stated_years_are_inside(owners[at].released, span)
-  prove misses(finding_after(tenures, at), span)
-  if at > 0 { prove misses(finding_after(tenures, at - 1), span) }
 }

@@ -1,7 +1,7 @@
 # The convention
 
 ## Records
-A file is UTF-8 text, and may begin with a byte-order mark. Each paragraph is one artwork's record,
+A file is UTF-8 text, and may begin with a BOM (U+FEFF). Each paragraph is one artwork's record,
 and blank lines separate paragraphs. Inside a paragraph, any run of spaces, tabs and line breaks (LF
 or CR LF) counts as one space, even in quotes and notes. Other control characters are errors.
 
@@ -13,7 +13,9 @@ A record names its owners in order, with an entry for each:
     place  = (words | quoted) { "," (words | quoted) }
     notes  = { "(" text ")" }
 
-| After an entry | Means |
+The semicolon or period after an entry is its *terminator*.
+
+| Terminator | Means |
 |-|-|
 | `;` | The work passed directly to the next owner. |
 | `.` and a space | There may be a gap before the next owner. |
@@ -61,8 +63,8 @@ begin in lower case.
 
 ### Protecting a name
 **Straight double quotes around a whole name or place protect everything in it.** Inside them, write
-`\"` for a quotation mark and `\\` for a backslash. No other backslash is allowed, and quotes can't
-be empty. A part of a place can also have its own quotes. The mark that ends the entry goes outside.
+`\"` for a double quote and `\\` for a backslash. No other backslash is allowed, and quotes can't
+be empty. A part of a place can also have its own quotes. The entry's terminator goes outside.
 
     "Charles I". "Knoedler & Co.". "Charles, 2nd Duke of Richmond", "N. Yorks", England; "Ann \"Nan\" Lee".
 
@@ -109,8 +111,8 @@ A period at the end of a word is read by the first of these rules that fits:
    - has a lower-case letter, and either is ASCII with none of a, e, i, o, u and y (`Mfg.`), or ends
      in a capital (`d'A.`);
    - ends in `sz`, `zn` or `dr`, as a shortened Dutch patronymic does (`Pieter Jansz. Saenredam`);
-   - has a mark in it, and the letters after the last one wouldn't be a full word in a place
-     (`O'C.`, `Minneapolis–St.`), unless it ends in `'s` or `’s`.
+   - has punctuation in it, and the letters after the last punctuation wouldn't be a full word in a
+     place (`O'C.`, `Minneapolis–St.`), unless it ends in `'s` or `’s`.
 6. **Any other period is an error,** since it could be read in two ways. Quotes settle it.
 
 | Refused | If it's a gap | If it's one name or place |

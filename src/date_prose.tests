@@ -14,7 +14,7 @@ fn rewritten(text: Str) -> Text? {
   dates_text(acquired, released)
 }
 
-test "each word and mark has its own meaning" {
+test "each part of a date has its own meaning" {
   plain = Date { when: :year(1901) }
   expect read_all("1901") == (plain, none)
   expect read_all("until 1901") == (none, plain)

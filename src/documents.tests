@@ -94,7 +94,7 @@ table Line | text: Str               | mistake: Int? {
 test "no record is lost or joined to another, and no mistake is misplaced" (
   lines: List<Line>,
   has_crlf: Bool,
-  has_mark: Bool,
+  has_bom: Bool,
 ) {
   var paragraphs = List<Text>(), sources = List<Text>(), spots = List<Text>()
   var is_open = false, is_faulty = false
@@ -118,7 +118,7 @@ test "no record is lost or joined to another, and no mistake is misplaced" (
     }
   }
 
-  file = (if has_mark { "\u{feff}" } else { "" })
+  file = (if has_bom { "\u{feff}" } else { "" })
     + lines.map(line => line.text).join(if has_crlf { "\r\n" } else { "\n" })
   expect complaints<Record>(file).map(message => "{message.cut(' ').0}") == spots
   if spots.is_empty() {

@@ -2,7 +2,7 @@
 part of enclosures
 
 // Wherever written content is put, and whatever comes after it, reading it gives the same content
-// and stops just past its own closing mark.
+// and stops just past its own closing delimiter.
 pub fn reads_back(enclosure: Enclosure, earlier: [u8], content: [u8], later: [u8]) -> Bool {
   claim succeeds and result
 

@@ -1,5 +1,5 @@
-// Quotation marks and parentheses, which protect whatever is inside them. This module alone decides
-// where such text ends.
+// Quotes and parentheses, the delimiters that protect whatever is between them. This module alone
+// decides where such text ends.
 import ./mistakes { Mistake, Problem }
 import ./wording { is_line, is_prose }
 
@@ -17,7 +17,7 @@ fn Enclosure.can_escape(self, byte: u8) -> Bool {
 }
 
 // Reads the enclosure that opens at `start`. Returns its content without the escapes, and the
-// offset just past its closing mark. Parentheses may nest.
+// offset just past its closing delimiter. Parentheses may nest.
 pub fn Enclosure.read(self, source: [u8], start: Size) -> (List<u8>, Size) {
   require start < source.size
   spec expected = reading(self, source[start + 1..], 0, false, [])
@@ -70,7 +70,7 @@ pub fn Enclosure.read(self, source: [u8], start: Size) -> (List<u8>, Size) {
   fail Mistake { at: start, problem: @unclosed }
 }
 
-// Returns true if the marks in `content` all come in pairs, and so need no escapes. Quotation marks
+// Returns true if the delimiters in `content` all come in pairs, and so need no escapes. Quotes
 // never do, since the first one would close the enclosure.
 fn Enclosure.nests(self, content: [u8]) -> Bool {
   claim result == is_balanced(self, content, 0)
@@ -88,7 +88,7 @@ fn Enclosure.nests(self, content: [u8]) -> Bool {
   depth == 0
 }
 
-// Returns `content` between the marks, with the escapes that it needs.
+// Returns `content` between the delimiters, with the escapes that it needs.
 pub fn Enclosure.write(self, content: [u8]) -> List<u8> {
   claim result == enclosed_bytes(self, content)
   claim if is_utf8(content) { is_utf8(result) }

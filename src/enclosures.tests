@@ -16,7 +16,7 @@ test "only what has to be escaped is" {
   expect enclosed(:parentheses, `1) a (b`) == `(1\) a \(b)`
 }
 
-test "a mistake points to its opening mark or its backslash" {
+test "a mistake points to its opening delimiter or its backslash" {
   expect content_of(:quotes, `"Ann\"`) fails Mistake { at: 0, problem: :unclosed_quote }
   expect content_of(:quotes, `"Ann\`) fails Mistake { at: 0, problem: :unclosed_quote }
   expect content_of(:parentheses, "(a (b)") fails Mistake { at: 0, problem: :unclosed_note }

@@ -29,9 +29,12 @@ test "nothing is dropped after quotes or a note that the reader will refuse" {
   expect dropped("Ann[1] {faulty}") == "Ann {faulty}"
 }
 
-// The ^ marks the spot that the mistake has to point to.
-fn expect_mistake(marked: Str, problem: Problem) {
-  expect find_cuts(marked.replace("^", "")) fails Mistake { at: marked.find_or_end('^'), problem }
+// The ^ is at the spot that the mistake has to point to.
+fn expect_mistake(with_caret: Str, problem: Problem) {
+  expect find_cuts(with_caret.replace("^", "")) fails Mistake {
+    at: with_caret.find_or_end('^'),
+    problem,
+  }
 }
 
 test "a mark can't begin a line" {

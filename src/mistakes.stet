@@ -24,7 +24,7 @@ pub table Problem       | message: Str {
   misplaced_suffix      | "this belongs to the name, so it has to come right after it, and inside any quotes"
   bare_digit            | "a date comes after a comma, and a name or place with digits in it needs quotes"
   bare_character        | "this character is only allowed inside straight quotes or a note"
-  expected_mark         | "expected a semicolon or a period to end this owner's entry, which is a name, a place and dates, in that order and with commas between them"
+  expected_terminator   | "expected a semicolon or a period to end this owner's entry, which is a name, a place and dates, in that order and with commas between them"
   partly_quoted         | "quotation marks have to go around a whole name or place"
   space_before_period   | "a period can't have a space before it"
   no_space_after_period | "a period between owners needs a space after it"

@@ -126,7 +126,7 @@ test "each list in CONVENTION.md has its own effect" {
   }
 }
 
-test "an initial or an abbreviation right after a mark isn't taken for a full word" {
+test "an initial or an abbreviation right after punctuation isn't taken for a full word" {
   name = each(
     "Thomas O'C. Sloane.",
     "Ann ‘Mme. Rose’ Lee.",

@@ -13,7 +13,7 @@ import ./wording { Phrase }
 pub data Refused { from: Size, to: Size }
 
 type Kind =
-  | bare  // a run of anything but white space and the marks below
+  | bare  // a run of anything but white space and what begins the tokens below
   | comma
   | semicolon
   | quoted(Phrase?)  // none if it's empty, never closed or wrongly escaped
@@ -194,12 +194,15 @@ fn Model.dates(edit self) -> (Date?, Date?) {
   found
 }
 
-fn Model.mark(edit self, entry_end: Size) -> Then {
+fn Model.terminator(edit self, entry_end: Size) -> Then {
   if @token().kind is :end { fail Refused { from: entry_end, to: entry_end } }
 
-  mark = @advance()
-  if mark.kind is :semicolon { return :direct }
-  if mark.text != "." or mark.is_spaced or not @token().is_spaced { fail mark.refusal() }
+  terminator = @advance()
+  if terminator.kind is :semicolon { return :direct }
+  if terminator.text != "." or terminator.is_spaced or not @token().is_spaced {
+    fail terminator.refusal()
+  }
+
   if @token().kind is :end { :end } else { :possible_gap }
 }
 
@@ -238,7 +241,7 @@ fn Model.entry(edit self) -> Owner {
     acquired: dates.0,
     released: dates.1,
     notes: notes[notes.size - 1],
-    then: @mark(@paragraph.trim_end().size),
+    then: @terminator(@paragraph.trim_end().size),
   }
 }
 

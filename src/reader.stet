@@ -26,22 +26,22 @@ fn refuse_control_characters(paragraph: Str) {
   }
 }
 
-// Reads the mark that ends an owner's entry, and the white space after it.
-fn read_mark(edit scanner: Scanner) -> Then {
+// Reads the semicolon or the period that ends an owner's entry, and the white space after it.
+fn read_terminator(edit scanner: Scanner) -> Then {
   claim if succeeds {
     has_moved_on(old scanner.rest, scanner.rest) and scanner.rest.size < old scanner.rest.size
   }
 
-  spec mark = spacing.past(old scanner).peek_byte()
+  spec terminator = spacing.past(old scanner).peek_byte()
   claim if succeeds {
-    (result == :direct) == (mark == ';') and (result != :direct) == (mark == '.')
+    (result == :direct) == (terminator == ';') and (result != :direct) == (terminator == '.')
   }
 
   claim if succeeds and result == :end { scanner.is_at_end() }
-  claim if mark == ';' { succeeds }
+  claim if terminator == ';' { succeeds }
   claim every then: Then {
-    if is_mark_next(old scanner.rest, then) {
-      succeeds and result == then and old scanner.rest == mark_bytes(then) + scanner.rest
+    if is_terminator_next(old scanner.rest, then) {
+      succeeds and result == then and old scanner.rest == terminator_bytes(then) + scanner.rest
     }
   }
 
@@ -54,7 +54,7 @@ fn read_mark(edit scanner: Scanner) -> Then {
   }
 
   if scanner.is_at_end() { fail Mistake { at: entry_end, problem: :no_last_period } }
-  if not scanner.eat(".") { fail phrases.unexpected(scanner, :expected_mark) }
+  if not scanner.eat(".") { fail phrases.unexpected(scanner, :expected_terminator) }
   if is_spaced { fail Mistake { at, problem: :space_before_period } }
 
   has_space_after = spacing.skip(edit scanner)
@@ -100,7 +100,11 @@ fn read_owner(edit scanner: Scanner) -> Owner {
         and has_more == (owner.place is not none or has_dates(owner))
         and (has_more or notes == owner.notes)
         and scanner.rest
-          == if has_more { stages_of(rest, owner).place[2..] } else { stages_of(rest, owner).mark }
+          == if has_more {
+            stages_of(rest, owner).place[2..]
+          } else {
+            stages_of(rest, owner).terminator
+          }
     }
   }
 
@@ -118,7 +122,11 @@ fn read_owner(edit scanner: Scanner) -> Owner {
         and has_more == has_dates(owner)
         and (has_more or notes == owner.notes)
         and scanner.rest
-          == if has_more { stages_of(rest, owner).dates[2..] } else { stages_of(rest, owner).mark }
+          == if has_more {
+            stages_of(rest, owner).dates[2..]
+          } else {
+            stages_of(rest, owner).terminator
+          }
     }
   }
 
@@ -134,11 +142,11 @@ fn read_owner(edit scanner: Scanner) -> Owner {
       acquired == owner.acquired
         and released == owner.released
         and notes == owner.notes
-        and scanner.rest == stages_of(rest, owner).mark
+        and scanner.rest == stages_of(rest, owner).terminator
     }
   }
 
-  then = read_mark(edit scanner)
+  then = read_terminator(edit scanner)
   Owner { name, name_notes, place, place_notes, acquired, released, notes, then }
 }
 

@@ -31,15 +31,15 @@ test "a paragraph with every part" {
   ]
 }
 
-// The ^ marks the spot that the mistake has to point to.
-fn expect_mistake(marked: Str, problem: Problem) {
-  expect read_paragraph(marked.replace("^", "")) fails Mistake {
-    at: marked.find_or_end('^'),
+// The ^ is at the spot that the mistake has to point to.
+fn expect_mistake(with_caret: Str, problem: Problem) {
+  expect read_paragraph(with_caret.replace("^", "")) fails Mistake {
+    at: with_caret.find_or_end('^'),
     problem,
   }
 }
 
-test "a missing or misplaced mark" {
+test "a missing or misplaced terminator" {
   expect_mistake("Ann Lee^ ", :no_last_period)
   expect_mistake(`"Lee & Co."^`, :no_last_period)
   expect_mistake(
@@ -50,7 +50,10 @@ test "a missing or misplaced mark" {
   expect_mistake("Ann Lee ^. Bob.", :space_before_period)
   expect_mistake(each("Ann, 1901^.Bob.", "Ann (a)^..", `Ann Lee^."Bob".`), :no_space_after_period)
   expect_mistake("Ann Lee^.Bob Ray.", :stray_period)
-  expect_mistake(each("Ann, 1901^, Bob.", "Ann (a) ^Lee.", "Ann, 1901 ^or 1902."), :expected_mark)
+  expect_mistake(
+    each("Ann, 1901^, Bob.", "Ann (a) ^Lee.", "Ann, 1901 ^or 1902."),
+    :expected_terminator,
+  )
 }
 
 test "a date is never swallowed by a name or a place" {
@@ -130,7 +133,7 @@ table Entry | prose: Str                       | owner_name: Str {
   escaped   | `"Gus \"; Hal" (a\); b (c. d))`  | `Gus "; Hal`
 }
 
-test "the transfers and gaps are exactly the marks between entries" (
+test "the transfers and gaps are exactly the terminators between entries" (
   earlier: List<(Entry, Bool)>,
   last: Entry,
   is_wrapped: Bool,
@@ -161,25 +164,27 @@ fn misreading(paragraph: Str, owner_count: Int) -> Text? {
 const abbreviations = convention.titles + convention.prefixes + convention.suffixes
 
 // Whatever can be in an unquoted word, besides letters, accents and periods.
-fn word_marks() -> List<Char> {
-  var marks = List<Char>()
+fn word_punctuation() -> List<Char> {
+  var punctuation = List<Char>()
   for code in 0..=0x10ffff {
     c = Char.of(u32(code)) else continue
-    if c != '.' and words.is_word_char(c) and unicode.is_punctuation_or_symbol(c) { marks.push(c) }
+    if c != '.' and words.is_word_char(c) and unicode.is_punctuation_or_symbol(c) {
+      punctuation.push(c)
+    }
   }
 
-  marks
+  punctuation
 }
 
-test "no gap is invented after an initial or an abbreviation, whatever mark it follows" {
-  marks = word_marks()
+test "no gap is invented after an initial or an abbreviation, whatever punctuation it follows" {
+  punctuation = word_punctuation()
   initials: List<Text> = ["J", "S", "V", "É", "E\u{301}"]
   shortened = initials + abbreviations.filter(word => not word.has('.'))
   for opening in ["Ann ", "Ann O", "Ann d", "Ann Holford", "Ann Lee, ", "Ann Lee, Zoë"] {
-    for mark in marks {
-      if opening.ends_with(", ") and mark == '?' { continue }  // That begins dates, not a place.
+    for c in punctuation {
+      if opening.ends_with(", ") and c == '?' { continue }  // That begins dates, not a place.
       for word in shortened {
-        expect misreading("{opening}{mark}{word}. Holford.", owner_count: 1) is none
+        expect misreading("{opening}{c}{word}. Holford.", owner_count: 1) is none
       }
     }
   }

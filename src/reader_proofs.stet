@@ -2,7 +2,7 @@
 // back.
 part of reader
 
-pub spec fn mark_bytes(then: Then) -> [u8] {
+pub spec fn terminator_bytes(then: Then) -> [u8] {
   match then {
     :direct => "; "
     :possible_gap => ". "
@@ -32,7 +32,7 @@ pub spec fn entry_bytes(owner: Owner) -> [u8] {
     + place_bytes(owner)
     + dates_part_bytes(owner)
     + notes_bytes(owner.notes)
-    + mark_bytes(owner.then)
+    + terminator_bytes(owner.then)
 }
 
 pub spec fn paragraph_bytes(owners: [Owner]) -> [u8] {
@@ -42,13 +42,13 @@ pub spec fn paragraph_bytes(owners: [Owner]) -> [u8] {
   entry_bytes(owner) + paragraph_bytes(owners[1..])
 }
 
-// What follows an entry's mark: nothing after the last, and a quoted name after any other.
+// What follows an entry's terminator: nothing after the last, and a quoted name after any other.
 spec fn can_follow(then: Then, later: [u8]) -> Bool {
   if then == :end { later.is_empty() } else { later.starts_with(`"`) }
 }
 
-spec fn is_mark_next(rest: [u8], then: Then) -> Bool {
-  rest.starts_with(mark_bytes(then)) and can_follow(then, rest[mark_bytes(then).size..])
+spec fn is_terminator_next(rest: [u8], then: Then) -> Bool {
+  rest.starts_with(terminator_bytes(then)) and can_follow(then, rest[terminator_bytes(then).size..])
 }
 
 spec fn is_entry_next(rest: [u8], owner: Owner) -> Bool {
@@ -61,16 +61,16 @@ spec data Stages {
   place: List<u8>,
   dates: List<u8>,
   notes: List<u8>,
-  mark: List<u8>,
+  terminator: List<u8>,
 }
 
 spec fn stages_of(rest: [u8], owner: Owner) -> Stages {
   later = rest[min(entry_bytes(owner).size, rest.size)..]
-  mark = mark_bytes(owner.then) + later
-  notes = notes_bytes(owner.notes) + mark
+  terminator = terminator_bytes(owner.then) + later
+  notes = notes_bytes(owner.notes) + terminator
   dates = dates_part_bytes(owner) + notes
   place = place_bytes(owner) + dates
-  Stages { name_notes: notes_bytes(owner.name_notes) + place, place, dates, notes, mark }
+  Stages { name_notes: notes_bytes(owner.name_notes) + place, place, dates, notes, terminator }
 }
 
 // At each stage, what comes next is what that part's reader claims to read back.
@@ -91,7 +91,7 @@ spec fn has_stages(rest: [u8], owner: Owner) -> Bool {
         and date_prose.begins_dates(left.dates[2..])
         and not spacing.is_blank_next(left.dates[2..])))
     and are_notes_next(left.notes, owner.notes)
-    and is_mark_next(left.mark, owner.then)
+    and is_terminator_next(left.terminator, owner.then)
 }
 
 proof fn entry_has_stages(rest: [u8], owner: Owner) {
@@ -115,7 +115,7 @@ proof fn entry_is_a_piece(owner: Owner) {
   phrases.notes_are_a_piece(owner.place_notes)
   date_prose.dates_are_a_piece(owner.acquired, owner.released)
   phrases.notes_are_a_piece(owner.notes)
-  prove is_piece(", ") and is_piece([]) and is_piece(mark_bytes(owner.then))
+  prove is_piece(", ") and is_piece([]) and is_piece(terminator_bytes(owner.then))
 }
 
 // So the reader finds no control character to refuse.
@@ -142,12 +142,12 @@ proof fn entry_is_passed_over(owner: Owner, later: [u8]) {
   claim footnotes.is_passed_over(entry_bytes(owner), later)
 
   // Each part is, from the last to the first.
-  from_mark = mark_bytes(owner.then) + later
-  from_notes = notes_bytes(owner.notes) + from_mark
+  from_terminator = terminator_bytes(owner.then) + later
+  from_notes = notes_bytes(owner.notes) + from_terminator
   from_dates = dates_part_bytes(owner) + from_notes
   from_place = place_bytes(owner) + from_dates
-  footnotes.plain_is_passed_over(mark_bytes(owner.then), later)
-  phrases.notes_are_passed_over(owner.notes, from_mark)
+  footnotes.plain_is_passed_over(terminator_bytes(owner.then), later)
+  phrases.notes_are_passed_over(owner.notes, from_terminator)
   date_prose.dates_are_plain(owner.acquired, owner.released)
   footnotes.plain_is_passed_over(dates_part_bytes(owner), from_notes)
   place_is_passed_over(owner, from_dates)

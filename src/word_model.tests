@@ -68,7 +68,7 @@ fn is_spelled_as_abbreviation(text: Str) -> Bool {
     or (has_lower_case and ((text.is_ascii() and not has_vowel) or ends_in_capital))
 }
 
-fn after_last_mark(word: Str) -> Text {
+fn after_last_punctuation(word: Str) -> Text {
   var letters = ""
   for c in word.chars {
     if unicode.is_letter(c) or is_accent(c) { letters.push_char(c) } else { letters.clear() }
@@ -113,7 +113,7 @@ pub fn meaning_of_period(word: Str, is_in_name: Bool, previous: Text?, next: Seq
   could_be_abbreviation = (is_in_name and previous is none)
     or (is_in_name and follows_title and letters_of(part).size <= 4)
     or is_spelled_as_abbreviation(part)
-    or (is_spelled_as_abbreviation(after_last_mark(word)) and not is_possessive)
+    or (is_spelled_as_abbreviation(after_last_punctuation(word)) and not is_possessive)
   is_full = not is_known and not could_be_abbreviation
 
   is_in_rule_2 = match next {

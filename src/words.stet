@@ -85,7 +85,7 @@ fn looks_abbreviated(part: Str) -> Bool {
     or (has_lower_case and (lacks_vowels or ends_in_capital))
 }
 
-// The letters after a word's last mark, such as the C of O'C or the St of Minneapolis–St.
+// The letters after a word's last punctuation, such as the C of O'C or the St of Minneapolis–St.
 fn last_letters(word: Str) -> Str {
   unicode.split_suffix_where(word, c => unicode.is_letter(c) or is_accent(c)).1
 }

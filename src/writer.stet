@@ -28,7 +28,7 @@ table Quoting | has_name: Bool | has_place: Bool {
   both        | true           | true
 }
 
-// Returns an owner's entry, with the mark that ends it.
+// Returns an owner's entry, with its terminator.
 fn entry_text(owner: Owner, quoting: Quoting) -> Text {
   claim if quoting == :both { result == entry_bytes(owner) }
 

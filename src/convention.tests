@@ -12,9 +12,10 @@ fn words_between(opening: Str, closing: Str) -> List<Text> {
 pub const titles = words_between("| Title |", "|")
 pub const prefixes = words_between("| Prefix |", "|")
 pub const suffixes = words_between("| Suffix |", "|")
+pub const abbreviations = titles + prefixes + suffixes
 pub const after_comma = words_between("\n> ", "\n")
 
-// The other words of rule 2, which are marked as code there.
+// The other words of rule 2, which are written as code there.
 pub const joiners = words_between("a note, a suffix,", "comes next")
   .filter(word => word.starts_with("`"))
   .map(word => "{word.trim_suffix(",").trim_chars("`")}")

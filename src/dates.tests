@@ -1,4 +1,4 @@
-fn year(number: Year) -> Date { Date { when: :year(number) } }
+import ./helpers { year }
 
 fn day(text: Str) -> Date {
   Date { when: :day(time.Date.read(text) else panic("that's a date")) }

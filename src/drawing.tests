@@ -63,11 +63,7 @@ pub const sample_words: List<Text> = """
   """.words()
   .map(word => "{word}")
 
-const listed_words = convention.titles
-  + convention.prefixes
-  + convention.suffixes
-  + convention.after_comma
-  + convention.joiners
+const listed_words = convention.abbreviations + convention.after_comma + convention.joiners
 
 fn draw_word(edit rng: Rng) -> Text {
   match rng.below(5) {

@@ -1,4 +1,4 @@
-import ./mistakes { Problem }
+import ./helpers { expect_mistake }
 
 fn dropped(paragraph: Str) -> Text { without(paragraph, find_cuts(paragraph)) }
 
@@ -27,14 +27,6 @@ test "what looks like a mark is text in quotes and notes, wherever it is in them
 test "nothing is dropped after quotes or a note that the reader will refuse" {
   faulty = each(`"a[2]`, "(a[2]", `(a\b)[2]`)
   expect dropped("Ann[1] {faulty}") == "Ann {faulty}"
-}
-
-// The ^ is at the spot that the mistake has to point to.
-fn expect_mistake(with_caret: Str, problem: Problem) {
-  expect find_cuts(with_caret.replace("^", "")) fails Mistake {
-    at: with_caret.find_or_end('^'),
-    problem,
-  }
 }
 
 test "a mark can't begin a line" {

@@ -85,7 +85,7 @@ test "a place never runs on into the next owner" {
 }
 
 test "no abbreviation in CONVENTION.md is ever followed by a gap" {
-  for word in convention.titles + convention.prefixes + convention.suffixes {
+  for word in convention.abbreviations {
     expect name_in("Acme {word}. Fine Art.") fails Mistake {
       at: 5 + word.size,
       problem: :unclear_period,

@@ -1,13 +1,17 @@
 import json
 import random
-import ./convention
+import ./convention { abbreviations }
 import ./drawing
-import ./mistakes { Problem }
+import ./helpers { expect_mistake, year }
 import ./prose_model
 import ./word_model
 import ./words
 
-fn year(number: dates.Year) -> Date { Date { when: :year(number) } }
+fn timeline_in(paragraph: Str) -> Timeline? {
+  read_paragraph(paragraph) catch _ { none }
+}
+
+// Entries and their mistakes
 
 test "a paragraph with every part" {
   paragraph = """
@@ -29,14 +33,6 @@ test "a paragraph with every part" {
     Owner { name: "Ann Lee", notes: ["dealer"], then: :possible_gap },
     Owner { name: "National Gallery of Art", place: "Washington, D.C.", then: :end },
   ]
-}
-
-// The ^ is at the spot that the mistake has to point to.
-fn expect_mistake(with_caret: Str, problem: Problem) {
-  expect read_paragraph(with_caret.replace("^", "")) fails Mistake {
-    at: with_caret.find_or_end('^'),
-    problem,
-  }
 }
 
 test "a missing or misplaced terminator" {
@@ -78,21 +74,25 @@ test "text that needs protecting" {
   expect_mistake(each("Ann (a^\u{1b}).", "Ann Lee.^\r\rBob Ray."), :control_character)
 }
 
-test "a mistake after footnote marks is pointed to where it's written" {
-  expect_mistake("Zoë[1] Ray [2][3]; Charles I[4]^.[5] Bob.", :unclear_period)
-  expect_mistake("Ann[1]^, [2] 99[3].", :footnote_list)
-  expect_mistake("Ann[1] Lee, [2] ^99[3].", :bad_year)
-  expect_mistake(`Ann[1] (a)[2] (b^\c)[3].`, :bad_escape)
-  expect_mistake(each("Ann [1]^[a].", "Ann[1] ^[100].", "Ann ^[1[2]]."), :bare_character)
-  expect_mistake("Ann Lee [1]^", :no_last_period)
-  expect_mistake("Ann Lee[1] ^.", :space_before_period)
-  expect_mistake(`Ann Lee^. [1]"Bob".`, :no_space_after_period)
-  expect_mistake("Ann Lee.^\r[1]\nBob Ray.", :control_character)
-}
+test "wording in lower case is never part of a place, in any script, unless it's quoted" {
+  opening =
+    each("Ann Lee, ", "Ann Lee, Jr.,", "Ann (a) ,\n", "Ann, Merion, Pa.,[1] ", `Ann, "Rome", `)
+  closing = each(".", ", 1920; Bob Ray.", ", Paris (a).")
+  for code in 0..0x20000 {
+    letter = Char.of(u32(code)) else continue
+    match unicode.category(letter).label {
+      "Ll" => {
+        expect read_paragraph("{opening}{letter}old to Cy Dow{closing}") fails Mistake {
+          at: opening.size,
+          ..,
+        }
 
-test "a misplaced footnote mark isn't blamed on the period before it" {
-  expect_mistake("Museum, Washington, D.C.\n^[1] See the stock book.", :footnote_begins_line)
-  expect_mistake("Ann Lee, London.^[1]Bob Ray.", :footnote_runs_on)
+        expect timeline_in("{opening}\"{letter}old to Cy Dow\"{closing}") is not none
+      }
+      "Lu" | "Lt" => expect timeline_in("{opening}{letter}old to Cy Dow{closing}") is not none
+      else => {}
+    }
+  }
 }
 
 // Scraps that the convention treats in different ways.
@@ -121,6 +121,8 @@ test "any text is read or refused at a spot inside it" (scraps: List<Scrap>) {
     return
   }
 }
+
+// Transfers and gaps
 
 // Entries with punctuation in them, written by hand from CONVENTION.md, and what they have to give.
 table Entry | prose: Str                       | owner_name: Str {
@@ -160,8 +162,6 @@ fn misreading(paragraph: Str, owner_count: Int) -> Text? {
   found = timeline.owners.size
   if found == owner_count { none } else { "{paragraph} is read as {found}, not {owner_count}" }
 }
-
-const abbreviations = convention.titles + convention.prefixes + convention.suffixes
 
 // Whatever can be in an unquoted word, besides letters, accents and periods.
 fn word_punctuation() -> List<Char> {
@@ -241,26 +241,7 @@ test "no gap is hidden after a comma and a name's last word, whatever comes befo
   }
 }
 
-test "wording in lower case is never part of a place, in any script, unless it's quoted" {
-  opening =
-    each("Ann Lee, ", "Ann Lee, Jr.,", "Ann (a) ,\n", "Ann, Merion, Pa.,[1] ", `Ann, "Rome", `)
-  closing = each(".", ", 1920; Bob Ray.", ", Paris (a).")
-  for code in 0..0x20000 {
-    letter = Char.of(u32(code)) else continue
-    match unicode.category(letter).label {
-      "Ll" => {
-        expect read_paragraph("{opening}{letter}old to Cy Dow{closing}") fails Mistake {
-          at: opening.size,
-          ..,
-        }
-
-        expect timeline_in("{opening}\"{letter}old to Cy Dow\"{closing}") is not none
-      }
-      "Lu" | "Lt" => expect timeline_in("{opening}{letter}old to Cy Dow{closing}") is not none
-      else => {}
-    }
-  }
-}
+// Agreement with the model
 
 // Returns true if both accept the text, and false if both refuse it at the same spot.
 fn compare_with_model(text: Str) -> Bool {
@@ -278,32 +259,72 @@ fn compare_with_model(text: Str) -> Bool {
   true
 }
 
-test "drawn text is read and refused just as the model has it" (seed: Int) {
+fn compare_drawn_text(seed: Int, count: Size, strays: Str, has_footnotes: Bool) {
   var rng = random.new(seed), accepted = 0
-  strays = " |\n|.|.|. |,|;|\"|(|)|\\|-|?|7|[|:|\r|\u{85}|\u{a0}|\u{2028}"
-  for _ in 0..100 {
-    text = drawing.with_slips(edit rng, drawing.draw_paragraph(edit rng), strays)
-    if compare_with_model(text) { accepted += 1 }
+  for _ in 0..count {
+    var pieces = drawing.draw_paragraph(edit rng)
+    if has_footnotes { pieces = drawing.with_footnotes(edit rng, pieces) }
+    if compare_with_model(drawing.with_slips(edit rng, pieces, strays)) { accepted += 1 }
   }
 
   // The comparison would say little if the texts were all of one kind.
-  expect 0 < accepted < 100
+  expect 0 < accepted < count
+}
+
+test "drawn text is read and refused just as the model has it" (seed: Int) {
+  strays = " |\n|.|.|. |,|;|\"|(|)|\\|-|?|7|[|:|\r|\u{85}|\u{a0}|\u{2028}"
+  compare_drawn_text(seed, 100, strays, has_footnotes: false)
+}
+
+test "a period is read as the model has it, after each kind of word and between any others" {
+  set_time_limit(120s)
+  opening = each("", "Ann Lee, ", "Ann Lee, Villa ")
+  previous =
+    each("", "Ann ", "J. ", "Mrs. ", "Mrs ", "St. ", "Ann & ", "van ", "d'Arcy ", "Lt.-Col. ")
+  sequels: List<Text> = [
+    "",
+    ", Rome.",
+    "; Bob.",
+    " (a).",
+    ` "Bob".`,
+    " Bob.",
+    " 王.",
+    " van Gogh.",
+    " & Son.",
+    " of Rome.",
+    " Ltd.",
+    " Ltd & Son.",
+    " Co. Ltd.",
+    " Cie Holford.",
+    " Corp. of Rome.",
+  ]
+  for word in drawing.sample_words {
+    for sequel in sequels { _ = compare_with_model("{opening}{previous}{word}.{sequel}") }
+  }
+}
+
+// Footnote marks
+
+test "a mistake after footnote marks is pointed to where it's written" {
+  expect_mistake("Zoë[1] Ray [2][3]; Charles I[4]^.[5] Bob.", :unclear_period)
+  expect_mistake("Ann[1]^, [2] 99[3].", :footnote_list)
+  expect_mistake("Ann[1] Lee, [2] ^99[3].", :bad_year)
+  expect_mistake(`Ann[1] (a)[2] (b^\c)[3].`, :bad_escape)
+  expect_mistake(each("Ann [1]^[a].", "Ann[1] ^[100].", "Ann ^[1[2]]."), :bare_character)
+  expect_mistake("Ann Lee [1]^", :no_last_period)
+  expect_mistake("Ann Lee[1] ^.", :space_before_period)
+  expect_mistake(`Ann Lee^. [1]"Bob".`, :no_space_after_period)
+  expect_mistake("Ann Lee.^\r[1]\nBob Ray.", :control_character)
+}
+
+test "a misplaced footnote mark isn't blamed on the period before it" {
+  expect_mistake("Museum, Washington, D.C.\n^[1] See the stock book.", :footnote_begins_line)
+  expect_mistake("Ann Lee, London.^[1]Bob Ray.", :footnote_runs_on)
 }
 
 test "drawn text with footnote marks is read and refused just as the model has it" (seed: Int) {
-  var rng = random.new(seed), accepted = 0
-  for _ in 0..200 {
-    pieces = drawing.draw_paragraph(edit rng)
-    marked = drawing.with_footnotes(edit rng, pieces)
-    text = drawing.with_slips(edit rng, marked, " |\n|.|;|\"|(|)|\\|7|[|]|\r")
-    if compare_with_model(text) { accepted += 1 }
-  }
-
-  expect 0 < accepted < 200
-}
-
-fn timeline_in(paragraph: Str) -> Timeline? {
-  read_paragraph(paragraph) catch _ { none }
+  strays = " |\n|.|;|\"|(|)|\\|7|[|]|\r"
+  compare_drawn_text(seed, 200, strays, has_footnotes: true)
 }
 
 // This doesn't use the model, which would share a mistake in CONVENTION.md.
@@ -349,32 +370,5 @@ test "a list of footnote marks leaves nothing behind, wherever it stands" (seed:
       expect is_kept_as_text or marked == plain
       expect marked.owners.map(owner => owner.then) == plain.owners.map(owner => owner.then)
     }
-  }
-}
-
-test "a period is read as the model has it, after each kind of word and between any others" {
-  set_time_limit(120s)
-  opening = each("", "Ann Lee, ", "Ann Lee, Villa ")
-  previous =
-    each("", "Ann ", "J. ", "Mrs. ", "Mrs ", "St. ", "Ann & ", "van ", "d'Arcy ", "Lt.-Col. ")
-  sequels: List<Text> = [
-    "",
-    ", Rome.",
-    "; Bob.",
-    " (a).",
-    ` "Bob".`,
-    " Bob.",
-    " 王.",
-    " van Gogh.",
-    " & Son.",
-    " of Rome.",
-    " Ltd.",
-    " Ltd & Son.",
-    " Co. Ltd.",
-    " Cie Holford.",
-    " Corp. of Rome.",
-  ]
-  for word in drawing.sample_words {
-    for sequel in sequels { _ = compare_with_model("{opening}{previous}{word}.{sequel}") }
   }
 }

@@ -58,11 +58,10 @@ pub fn is_word(text: Str) -> Bool {
 
 // Whether `text` is an abbreviation or could well be one, wherever it stands.
 fn is_spelled_as_abbreviation(text: Str) -> Bool {
-  all_known = convention.titles + convention.prefixes + convention.suffixes
   has_lower_case = text.chars.any(c => unicode.is_lower(c))
   has_vowel = text.lower_ascii().chars.any(c => c is 'a' | 'e' | 'i' | 'o' | 'u' | 'y')
   ends_in_capital = without_accents(text).last() is some(c) and unicode.is_upper(c)
-  all_known.any(known => known.equals_no_case_ascii(text))
+  convention.abbreviations.any(known => known.equals_no_case_ascii(text))
     or is_one_letter(text)
     or text.last_bytes(2) is "sz" | "zn" | "dr"
     or (has_lower_case and ((text.is_ascii() and not has_vowel) or ends_in_capital))

@@ -1,8 +1,7 @@
 #!/bin/sh
 # Runs `custody` on large inputs. Work that grew with the square of a record would take minutes here.
 set -eu
-
-repeat() { awk -v n="$1" -v text="$2" 'BEGIN { for (i = 0; i < n; i++) printf "%s", text }'; }
+. "$(dirname "$0")/helpers.sh"
 
 # Checks the number of rows that a file gets, and the last of them, with bars for its tabs.
 check() {

@@ -2,8 +2,7 @@
 # Runs large inputs that have footnote marks. Work that grew with the square of their number would
 # take minutes here.
 set -eu
-
-repeat() { awk -v n="$1" -v text="$2" 'BEGIN { for (i = 0; i < n; i++) printf "%s", text }'; }
+. "$(dirname "$0")/helpers.sh"
 
 # Checks that the files `marked` and `plain` get the same timelines and the same rows.
 compare() {

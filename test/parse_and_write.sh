@@ -1,6 +1,8 @@
 #!/bin/sh
-# Runs the built program, $PROGRAM, on large inputs, and with output that can't be written.
+# Checks that large inputs come back the same through `parse` and `write`, that each of many mistakes
+# is reported, and that output that can't be written is noticed.
 set -eu
+. "$(dirname "$0")/helpers.sh"
 
 # Checks that a file of prose in the standard form comes back byte for byte.
 round_trip() {
@@ -8,8 +10,6 @@ round_trip() {
   "$PROGRAM" write < timelines.json > again
   cmp "$1" again
 }
-
-repeat() { awk -v n="$1" -v text="$2" 'BEGIN { for (i = 0; i < n; i++) printf "%s", text }'; }
 
 entries='Mrs. A. B. Lee, Paris, France, c. 1901–1910? (lot 4; p. 12); "Ray & Co.". '
 

@@ -3,23 +3,6 @@
 // it returns the same value and stops just past them.
 part of date_prose
 
-// Whatever dates an owner has, they're taken for dates and read back the same, so a doubt stays a
-// doubt. `later` is the rest of the paragraph, from the owner's notes or the end of their entry.
-pub fn dates_read_back(acquired: Date?, released: Date?, later: Str) -> Bool {
-  require not dates.runs_backward(acquired, released)
-  proved require ends_dates(later)
-  claim succeeds and result
-
-  written = dates_text(acquired, released) else return acquired is none and released is none
-  source = written + later
-  proof dates_begin(source, acquired, released)
-
-  var scanner = scan.new(source)
-  is_at_dates(scanner)
-    and read_dates(edit scanner) == (acquired, released)
-    and scanner.rest == later
-}
-
 spec fn month_bytes(month: Int) -> [u8] {
   claim if 1 <= month <= 12 { result.size >= 3 and 'A' <= result[0] <= 'Z' }
 

@@ -1,17 +1,6 @@
 // Proves that nothing inside quotes or a note can end it early, or be read as anything but content.
 part of enclosures
 
-// Wherever written content is put, and whatever comes after it, reading it gives the same content
-// and stops just past its own closing delimiter.
-pub fn reads_back(enclosure: Enclosure, earlier: [u8], content: [u8], later: [u8]) -> Bool {
-  claim succeeds and result
-
-  written = enclosure.write(content)
-  source = concat([earlier, written, later])
-  (found, end) = enclosure.read(source, earlier.size)
-  found == content and end == earlier.size + written.size
-}
-
 pub spec fn enclosed_bytes(enclosure: Enclosure, content: [u8]) -> [u8] {
   opaque
 

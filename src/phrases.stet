@@ -66,6 +66,9 @@ fn read_enclosed(edit scanner: Scanner, enclosure: Enclosure) -> Phrase {
   text = content.utf8() else panic("removing backslashes leaves valid UTF-8")
   phrase = wording.tidy(text)
   if phrase.is_empty() { fail Mistake { at: start, problem: enclosure.empty } }
+
+  // The check that this is a Phrase is proved never to fail, by `never panics` above.
+  // allow(slow-guard): it only goes over this one phrase, so reading still takes linear time.
   phrase
 }
 

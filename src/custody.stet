@@ -123,6 +123,11 @@ fn Finding.is_after(self, span: YearSpan) -> Bool {
 
 fn findings_touching(tenures: [Tenure], span: YearSpan) -> List<Finding> {
   claim if result.is_empty() { all_miss(tenures, span) }
+  claim every at in 0..tenures.size {
+    if tenures[at].then != :end and not misses(finding_after(tenures, at), span) {
+      reports_change(result, tenures[at].then, at)
+    }
+  }
 
   all_findings(tenures)
     .filter(finding => not finding.is_before(span) and not finding.is_after(span))

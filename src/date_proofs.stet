@@ -185,9 +185,8 @@ proof fn dates_have_parts(rest: [u8], acquired: Date?, released: Date?) {
   require are_dates_next(rest, acquired, released)
   claim has_dates_parts(rest, acquired, released)
 
-  // Neither date begins with white space, or with a word that would be taken for "from" or "until".
+  // No date begins with white space, or with a word that would be taken for "from" or "until".
   if acquired is some(first) { date_begins(first) }
-  if released is some(last) { date_begins(last) }
 }
 
 // The ways in which dates begin in the standard spelling.

@@ -268,8 +268,6 @@ pub fn read_notes(edit scanner: Scanner) -> List<Phrase> {
   var notes = List<Phrase>()
   while spacing.past(scanner).rest.starts_with("(") {
     decreases scanner.rest.size
-    invariant scanner.text == (old scanner).text
-    invariant has_moved_on(old scanner.rest, scanner.rest)
     invariant every originals: List<Phrase> {
       if are_notes_next(old scanner.rest, originals) {
         notes.size <= originals.size

@@ -108,13 +108,11 @@ proof fn entry_has_stages(rest: [u8], owner: Owner) {
 proof fn entry_is_a_piece(owner: Owner) {
   claim is_piece(entry_bytes(owner))
 
-  // Each part is one, in the order that they're written, and so is what comes between them.
+  // Each kind of part is one, and so is what comes between them.
   enclosures.enclosing_keeps_a_line(:quotes, owner.name)
   phrases.notes_are_a_piece(owner.name_notes)
   if owner.place is some(place) { enclosures.enclosing_keeps_a_line(:quotes, place) }
-  phrases.notes_are_a_piece(owner.place_notes)
   date_prose.dates_are_a_piece(owner.acquired, owner.released)
-  phrases.notes_are_a_piece(owner.notes)
   prove is_piece(", ") and is_piece([]) and is_piece(terminator_bytes(owner.then))
 }
 

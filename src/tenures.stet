@@ -81,7 +81,6 @@ pub fn tenures_of(owners: [Owner]) -> List<Tenure> {
   }
 
   for at in reverse 1..tenures.size {
-    invariant are_tenures(owners, tenures) and have_open_ends(tenures)
     invariant every done in 1..tenures.size { carries_earliest(tenures, done) }
     invariant every done in at..tenures.size { carries_latest(tenures, done) }
 

@@ -132,7 +132,7 @@ can't tell if they aren't:**
   that rule 2 joins on. Write `"Lee & Co.". "Ave"`, or rule 2 reads one name.
 
 ## Notes
-A note is any text in parentheses, and can't be empty. Semicolons, periods and quotation marks mean
+A note is any text in parentheses, and can't be empty. Semicolons, periods and quotes mean
 nothing inside it, and parentheses may nest. Write `\(` or `\)` for a parenthesis that has no
 partner, and `\\` for a backslash. No other backslash is allowed. Notes can follow the name, the
 place and the dates, but can't come in the middle of one.
@@ -186,3 +186,39 @@ space at either end, since prose couldn't keep them.
 `write` puts each record on one line, and dates in one spelling. It only adds quotes where an entry
 would need them between unquoted names. So a timeline always comes back the same, while prose comes
 back with the same meaning.
+
+# Custody findings
+`custody FROM TO` reads prose and reports mistakes just as `parse` does. FROM and TO are years from
+100 to 9999, both included, and FROM can't be later than TO. It prints a header and then a row for
+each finding, with tabs between the fields `record`, `finding`, `earliest`, `latest`, `owner` and
+`next`. `record` is the file and the line where the paragraph begins. What's unknown or doesn't apply
+is empty.
+
+| Finding | Covers | owner | next |
+|-|-|-|-|
+| `start` | All time until the first owner acquired the work, unless that's just `the artist` | | The first owner |
+| `transfer` | The moment of a semicolon | The one before | The one after |
+| `gap` | A period between owners, from parting to acquiring | The one before | The one after |
+| `doubt` | The time that an owner in doubt had the work | That owner | |
+| `end` | All time after the last owner parted with it, if there's a parting date of any kind | That owner | |
+| `clear` | The whole span, if there's nothing else to print | Whoever had the work | |
+| `conflict` | The whole record, if no choice of years puts its dates in order. It gets no other row, whatever the span. | The nearest earlier owner at odds with `next` | The first owner with a date at odds with an earlier owner's |
+
+- **Dates** count in whole years. Each gives an earliest and a latest year, so the 19th century
+  gives 1800 and 1900. With `by` or `before` it gives only the latest, with `after` only the
+  earliest, and with `c.` or `?` neither.
+- **A finding's years** come from all of the record's dates. They happen in the order written, and
+  the parting and acquiring around a semicolon are one moment. `earliest` is the greatest earliest
+  year at or before the finding's beginning, and `latest` is the smallest latest year at or after
+  its finish.
+- **They're then stretched** by each date at the finding's own beginning or finish that gave no
+  years, because of `c.`, `?` or an owner in doubt. Take the years that it would otherwise give. If
+  its latest is before the finding's earliest, `earliest` moves back to that year, and if its
+  earliest is after the finding's latest, `latest` moves on to that year. Unknown years stay
+  unknown. So `Ann Lee, 1901-c. 1938; Bob Ray, 1950.` has a `transfer` from 1938 to 1950.
+- **A finding is printed,** with its stretched years, unless its earliest is after TO or its latest
+  is before FROM.
+- **An owner is in doubt** if the name, quoted or not, contains `?`, `possibly` or `probably`, or if
+  any note in the entry is just one of those, once its footnote marks and then the spaces at its
+  ends are set aside. That owner's dates give no years. Capitals don't matter, here or in
+  `the artist`.

@@ -21,19 +21,15 @@ These are the ones that SPEC.md, README.md and CONVENTION.md don't give.
   which file each came from.
 - Prose with no paragraphs gives `[]`, and `[]` gives no prose. An empty file isn't valid JSON.
 - An extra field after a valid one in `when` is reported at the opening brace of `when`.
-- A file that can't be read stops the run, and is reported in place of any mistakes before it.
+- A file that can't be read is reported in place of any mistakes before it.
 - An error's column counts characters, from 1. Its column and its excerpt are those of the file as
   it's written, footnote marks included. A missing last period is pointed to after any last marks.
 - A paragraph's one reported mistake is a control character if it has any, or else its first
   misplaced footnote mark or list of marks, even if another mistake comes earlier. Marks aren't
   looked for after quotes or a note that's unclosed or wrongly escaped.
 - Words such as "possibly" and "sold to" stay in the name. Only `custody` gives any of them a meaning.
-- Dates that run backward from one owner to the next aren't a mistake, since sources disagree.
-  `custody` reports them as a `conflict`.
 - "after 1901" and "before 1901" both take in 1901 itself, so `after 1901 until before 1901` is
   accepted.
-- "1901 (?)" is a certain date with a note, and only `1901?` is an uncertain one. To `custody`, that
-  note puts the owner in doubt.
 - `custody` finds "possibly" and "probably" anywhere in a name, even inside a longer word.
 - FROM and TO are written as years are in prose, with no sign or leading zero.
 - `custody` prints its header even if there are no records.
